@@ -1,0 +1,19 @@
+# Notes
+
+## Open questions
+- **How large may a colony be?** SPEC.md gives no range, but it gives each penguin a bold color and
+  an excuse of its own. There are 16 of each, so a larger head count is refused, where it could have
+  repeated them. So is a head count of 1, since that penguin has nobody to slip behind.
+- **Is every frame of the animation on the map?** No. The map shows the frames at which everyone
+  stands in a place, called stops. The frames between two stops are on the clean sheets.
+
+## Rules that must always hold
+1. The loop has no seam: its last frame leads into its first as any frame leads into the next.
+2. Every penguin spends equally long at the edge.
+3. Nobody jumps or shares a place. A penguin stays put, or swaps with the one beside it.
+4. The map matches the frames: each line runs through its own penguin in every frame, and there's an
+   interchange at every swap and nowhere else.
+5. In the other ending, everyone steps back at once except one, whose line ends in the sea.
+6. The clean sheets have no lines, and cut apart on an even grid without cutting a penguin.
+7. No two penguins share a color or an excuse, and a seed and a head count always give the same
+   colony.
