@@ -1,0 +1,87 @@
+// Who stands where on the ledge, at each stop of the loop.
+//
+// Birds are numbered in the order of their turns at the edge. Slots are numbered from the edge, so
+// slot 0 is the one that nobody wants.
+
+pub const stops_per_turn = 3
+
+// There's a color and an excuse for each of 16 birds.
+pub type HeadCount = Int where 2 <= it <= 16, "a colony has from 2 to 16 penguins"
+
+// Each bird's slot at one stop.
+pub type Lineup = List<Int>
+
+pub type Timetable { pub readonly head_count: HeadCount, pub readonly stops: List<Lineup> }
+  claim @stops.size == stops_per_turn * @head_count
+  // Every bird has a slot to itself.
+  claim every lineup in @stops { is_queue(lineup, @head_count) }
+  // A bird is at the edge for its own turn, and at no other time.
+  claim every stop, lineup in @stops { has_at_edge(lineup, stop / stops_per_turn) }
+  // Each stop leads to the next by swaps, and the last leads to the first in the same way.
+  claim every stop in 1..@stops.size { is_shuffle(@stops[stop - 1], @stops[stop]) }
+  claim is_shuffle(@stops[@stops.size - 1], @stops[0])
+
+spec fn is_queue(lineup: [Int], head_count: Int) -> Bool {
+  lineup.size == head_count
+    and (every slot in lineup { 0 <= slot < head_count })
+    and every a in 0..lineup.size {
+      every b in 0..lineup.size { a == b or lineup[a] != lineup[b] }
+    }
+}
+
+spec fn has_at_edge(lineup: [Int], leader: Int) -> Bool {
+  every bird in 0..lineup.size { (lineup[bird] == 0) == (bird == leader) }
+}
+
+// Nobody moves more than one slot, and whoever takes a bird's slot gives that bird its own.
+spec fn is_shuffle(before: [Int], after: [Int]) -> Bool {
+  before.size == after.size
+    and (every bird in 0..before.size { -1 <= after[bird] - before[bird] <= 1 })
+    and every a in 0..before.size {
+      every b in 0..before.size {
+        if after[a] == before[b] { after[b] == before[a] }
+      }
+    }
+}
+
+// Every bird runs the same course, a turn apart. It waits out its turn, flees to the back at a slot
+// for each stop, and is nudged forward again at half that speed.
+fn regular_slot(head_count: HeadCount, stop: Int, bird: Int) -> Int {
+  period = stops_per_turn * head_count
+  since_turn = stop - stops_per_turn * bird
+  phase = if since_turn < 0 { since_turn + period } else { since_turn }
+  min(max(phase - (stops_per_turn - 1), 0), (period - phase + 1) / 2)
+}
+
+pub fn Timetable.regular(head_count: HeadCount) -> Timetable {
+  claim result.head_count == head_count
+
+  stops = List.filled_by(
+    stops_per_turn * head_count,
+    stop => List.filled_by(head_count, bird => regular_slot(head_count, stop, bird)),
+  )
+  Timetable { head_count, stops }
+}
+
+// The stop after the last one is the first.
+pub fn Timetable.next_stop(self, stop: Int) -> Int {
+  if stop == @stops.size - 1 { 0 } else { stop + 1 }
+}
+
+pub proof fn everyone_is_at_the_edge_equally_long(timetable: Timetable, bird: Int) {
+  require 0 <= bird < timetable.head_count
+  claim timetable.stops.count(lineup => lineup[bird] == 0) == stops_per_turn
+
+  stops_at_edge_so_far(timetable, bird, timetable.stops.size)
+}
+
+proof fn stops_at_edge_so_far(timetable: Timetable, bird: Int, end: Int) {
+  require 0 <= bird < timetable.head_count, 0 <= end <= timetable.stops.size
+  claim timetable.stops[..end].count(lineup => lineup[bird] == 0)
+    == min(max(end - stops_per_turn * bird, 0), stops_per_turn)
+
+  if end > 0 {
+    stops_at_edge_so_far(timetable, bird, end - 1)
+    prove timetable.stops[..end] == timetable.stops[..end - 1] + [timetable.stops[end - 1]]
+  }
+}
