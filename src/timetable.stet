@@ -2,8 +2,12 @@
 //
 // Birds are numbered in the order of their turns at the edge. Slots are numbered from the edge, so
 // slot 0 is the one that nobody wants.
+import random
 
 pub const stops_per_turn = 3
+
+// How often `shuffled` tries to move a swap, for each pair of birds.
+const tries_per_pair = 12
 
 // There's a color and an excuse for each of 16 birds.
 pub type HeadCount = Int where 2 <= it <= 16, "a colony has from 2 to 16 penguins"
@@ -53,7 +57,7 @@ fn regular_slot(head_count: HeadCount, stop: Int, bird: Int) -> Int {
   min(max(phase - (stops_per_turn - 1), 0), (period - phase + 1) / 2)
 }
 
-pub fn Timetable.regular(head_count: HeadCount) -> Timetable {
+fn Timetable.regular(head_count: HeadCount) -> Timetable {
   claim result.head_count == head_count
 
   stops = List.filled_by(
@@ -61,6 +65,68 @@ pub fn Timetable.regular(head_count: HeadCount) -> Timetable {
     stop => List.filled_by(head_count, bird => regular_slot(head_count, stop, bird)),
   )
   Timetable { head_count, stops }
+}
+
+// Starts from the regular timetable, and moves its swaps about, so that each seed has its own map.
+pub fn Timetable.shuffled(head_count: HeadCount, edit rng: random.Rng) -> Timetable {
+  claim result.head_count == head_count
+
+  var timetable = Timetable.regular(head_count)
+  for _ in 0..tries_per_pair * head_count * head_count {
+    a = rng.below(head_count)
+    b = rng.below(head_count)
+    if a != b { timetable.move_a_swap(a, b, edit rng) }
+  }
+
+  timetable
+}
+
+// Has two birds put off one of their swaps, or bring it forward, to another time when they stand
+// side by side. Nothing changes if that would give one of them the other's turn at the edge.
+fn Timetable.move_a_swap(edit self, a: Int, b: Int, edit rng: random.Rng) {
+  require 0 <= a < @head_count, 0 <= b < @head_count
+  claim @head_count == old @head_count
+
+  var swaps = List<Int>(), pauses = List<Int>()
+  for stop, before in @stops {
+    after = @stops[@next_stop(stop)]
+    if not are_partners(before, after, a, b) { continue }
+    if before[a] == after[a] { pauses.push(stop) } else { swaps.push(stop) }
+  }
+
+  swap = rng.choice(swaps) else return
+  pause = rng.choice(pauses) else return
+  @trade_courses(a, b, min(swap, pause), max(swap, pause))
+}
+
+// Whether two birds are side by side, and either swap with each other or both stay put.
+fn are_partners(before: [Int], after: [Int], a: Int, b: Int) -> Bool {
+  (before[a] - before[b]).abs() == 1
+    and min(before[a], before[b]) == min(after[a], after[b])
+    and max(before[a], before[b]) == max(after[a], after[b])
+}
+
+// Gives each of two birds the other's slots, after the stop `from` and up to the stop `to`.
+fn Timetable.trade_courses(edit self, a: Int, b: Int, from: Int, to: Int) {
+  require 0 <= a < @head_count, 0 <= b < @head_count, 0 <= from < to < @stops.size
+  require are_partners(@stops[from], @stops[from + 1], a, b)
+  require are_partners(@stops[to], @stops[@next_stop(to)], a, b)
+  claim @head_count == old @head_count
+
+  for stop in from + 1..to + 1 {
+    if @stops[stop][a] == 0 or @stops[stop][b] == 0 { return }
+  }
+
+  @stops = List.filled_by(@stops.size, stop => if from < stop <= to {
+    traded(@stops[stop], a, b)
+  } else {
+    @stops[stop]
+  })
+}
+
+fn traded(take lineup: Lineup, a: Int, b: Int) -> Lineup {
+  lineup.swap(a, b)
+  lineup
 }
 
 // The stop after the last one is the first.
