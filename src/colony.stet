@@ -1,0 +1,103 @@
+// The cast: what each penguin is called, how it looks and how it gets out of going first.
+import random
+import ./timetable { HeadCount, Timetable }
+
+pub type Colony { pub readonly penguins: List<Penguin>, pub readonly timetable: Timetable }
+  claim @penguins.size == @timetable.head_count
+
+pub data Penguin { name: Text, route: Route, excuse: Excuse, build: Build }
+
+// The first colors are the easiest to tell apart, so a small colony draws from those alone.
+pub table Route | color: u32 {
+  red           | 0xe32630
+  blue          | 0x1660e0
+  green         | 0x119c3f
+  gold          | 0xf7c400
+  magenta       | 0xe028b8
+  orange        | 0xff7a0d
+  cyan          | 0x0fc0e8
+  violet        | 0x7d32d1
+  lime          | 0x92d40f
+  brown         | 0x9c5a1a
+  teal          | 0x00807f
+  pink          | 0xff82ae
+  claret        | 0x96104a
+  mint          | 0x25dba0
+  olive         | 0x7d8200
+  lilac         | 0xa58cff
+}
+
+const clearest_routes = 8
+
+pub table Excuse | description: Str {
+  moonwalk       | "moonwalks"
+  bow            | "bows the next bird forward"
+  feet           | "is absorbed in its feet"
+  phone          | "really has to take this call"
+  nap            | "sleepwalks, allegedly"
+  newspaper      | "is just finishing the crossword"
+  whale          | "says: look, a whale!"
+  faint          | "comes over all faint"
+  sneeze         | "sneezes, with recoil"
+  parcel         | "is only a parcel"
+  balloon        | "gets carried away"
+  umbrella       | "thinks it looks wet out"
+  tea            | "can't swim so soon after tea"
+  broom          | "is just tidying up"
+  camera         | "backs up to get the view in"
+  warm_up        | "dives, but the wrong way"
+}
+
+// The moonwalk, the bow and the feet are cast before any other excuse.
+const classic_excuses = 3
+
+// A body's measurements, in pixels.
+pub data Build {
+  half_width: F64,
+  half_height: F64,
+  head_radius: F64,
+  beak_length: F64,
+  headwear: Headwear,
+}
+
+pub type Headwear = bare | tuft | crest | bobble_hat | cap
+
+const names: List<Text> = [
+  "Agnes", "Barnaby", "Clive", "Dot", "Edna", "Fergus", "Gus", "Hattie", "Ivor", "Juno", "Kip",
+  "Lenny", "Mabel", "Norris", "Olga", "Pip", "Quentin", "Rita", "Sven", "Tilly", "Ursula", "Vera",
+  "Wilf", "Xavier", "Yuki", "Zelda",
+]
+
+// The penguins are listed in the order of their turns at the edge.
+pub fn Colony.new(seed: u64, head_count: HeadCount) -> Colony {
+  claim result.penguins.size == head_count
+
+  var rng = random.new(seed)
+  cast = rng.sample(names, head_count)
+  routes = rng.sample(Route.all[..max(head_count, clearest_routes)], head_count)
+  excuses = cast_excuses(head_count, edit rng)
+  var penguins = List<Penguin>()
+  for bird in 0..head_count {
+    build = random_build(edit rng)
+    penguins.push(Penguin { name: cast[bird], route: routes[bird], excuse: excuses[bird], build })
+  }
+
+  Colony { penguins, timetable: Timetable.shuffled(head_count, edit rng) }
+}
+
+fn cast_excuses(head_count: HeadCount, edit rng: random.Rng) -> List<Excuse> {
+  var excuses = rng.sample(Excuse.all[..classic_excuses], head_count)
+  excuses.append(rng.sample(Excuse.all[classic_excuses..], head_count - excuses.size))
+  rng.shuffle(edit excuses)
+  excuses
+}
+
+fn random_build(edit rng: random.Rng) -> Build {
+  Build {
+    half_width: F64(rng.between(11, 16)) / 2.0,
+    half_height: F64(rng.between(13, 18)) / 2.0,
+    head_radius: F64(rng.between(10, 11)) / 2.0,
+    beak_length: F64(rng.between(2, 4)),
+    headwear: Headwear.all[rng.below(Headwear.all.size)],
+  }
+}

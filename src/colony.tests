@@ -1,0 +1,16 @@
+test "no two penguins share a name, a color or an excuse" (seed: u64, head_count: HeadCount) {
+  penguins = Colony(seed, head_count).penguins
+  expect Set.of(penguins.map(penguin => penguin.name)).size == head_count
+  expect Set.of(penguins.map(penguin => penguin.route.color)).size == head_count
+  expect Set.of(penguins.map(penguin => penguin.excuse.description)).size == head_count
+}
+
+test "one moonwalks, one bows and one looks at its feet" (seed: u64, head_count: HeadCount) {
+  penguins = Colony(seed, head_count).penguins
+  expect penguins.count(penguin => penguin.excuse is :moonwalk | :bow | :feet) == min(head_count, 3)
+}
+
+test "the seed decides the colony" (seed: u64) {
+  expect Colony(seed, 5) == Colony(seed, 5)
+  expect Colony(seed, 5) != Colony(seed +% 1, 5)
+}
