@@ -1,0 +1,37 @@
+import ./canvas { Canvas }
+import ./colony { Build, Headwear, Penguin }
+import ./puppet { sprite_size }
+
+fn penguin_of(excuse: Excuse, headwear: Headwear, is_wide: Bool, is_tall: Bool) -> Penguin {
+  build = Build {
+    half_width: if is_wide { 8.0 } else { 5.5 },
+    half_height: if is_tall { 9.0 } else { 6.5 },
+    head_radius: 5.5,
+    beak_length: 4.0,
+    headwear,
+  }
+
+  Penguin { name: "Test", route: :red, excuse, build }
+}
+
+fn has_clear_border(sprite: Canvas) -> Bool {
+  last = sprite_size - 1
+  for at in 0..sprite_size {
+    for (x, y) in [(at, 0), (at, last), (0, at), (last, at)] {
+      if sprite.pixel(x, y) is not none { return false }
+    }
+  }
+
+  true
+}
+
+// A penguin that touches the side of its cell has probably lost something over it.
+fn expect_to_fit(move: Move, excuse: Excuse) {
+  headwear = each(Headwear.crest, :bobble_hat, :cap)
+  penguin = penguin_of(excuse, headwear, each(false, true), each(false, true))
+  for pose in poses(move, excuse) { expect has_clear_border(puppet.draw(penguin, pose)) }
+}
+
+test "every move fits in its cell, for the most extreme builds" {
+  expect_to_fit(each(Move.all), :bow)
+}

@@ -1,0 +1,21 @@
+// The colors that every colony shares. Route colors are in colony.stet.
+import ./canvas { Color }
+
+pub const ink: Color = 0x1b2236
+pub const plumage: Color = 0x27304a
+pub const flipper: Color = 0x4a5878
+pub const white: Color = 0xffffff
+pub const belly_shade: Color = 0xd5deeb
+pub const beak: Color = 0xffa022
+pub const far_foot: Color = 0xd97a12
+pub const steel: Color = 0x93a1b5
+pub const cardboard: Color = 0xdcae6c
+pub const water: Color = 0x58aee0
+
+// No sprite uses this, so it can be keyed out of a PPM sheet.
+pub const sky: Color = 0xe4f2f7
+
+// The same color, with a quarter less light.
+pub fn shaded(color: Color) -> Color { color - ((color >> 2) & 0x3f3f3f) }
+
+expect shaded(0xff8004) == 0xc06003
