@@ -1,5 +1,5 @@
 // These tests run the real main on a simulated machine.
-import server/scenarios { run_command }
+import server/scenarios { read_file_bytes, run_command, write_file }
 
 fn with_tool(scene: fn()) { scenarios.run(main, autostart: false, scene) }
 
@@ -22,5 +22,23 @@ test "a head count out of range is refused" with scenarios {
 test "a missing or malformed number is refused" with scenarios {
   with_tool(() => {
     expect run_command(each("", "7", "x 3", "-1 3", "7 three", "7 3 3")).exit_code == 2
+  })
+}
+
+test "the pictures go in colony/, or in the folder that's named" with scenarios {
+  with_tool(() => {
+    expect run_command("7 2").exit_code == 0
+    expect run_command("7 2 -o art/birds").exit_code == 0
+    expect read_file_bytes("colony/moves-clean.ppm") is some(sheet) and sheet.starts_with("P6\n")
+    expect read_file_bytes("art/birds/moves-clean.ppm") == read_file_bytes("colony/moves-clean.ppm")
+  })
+}
+
+test "a folder that can't be made is reported, and nothing is listed as saved" with scenarios {
+  with_tool(() => {
+    write_file("taken", "a file")
+    run = run_command("7 2 -o taken")
+    expect (run.exit_code, run.stdout) == (1, "")
+    expect run.stderr.starts_with("penguins: \"taken")
   })
 }

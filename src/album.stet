@@ -1,0 +1,23 @@
+// All the files that are made for a colony.
+import ./colony { Colony }
+import ./palette
+import ./sheet { Atlas, Sheet }
+
+pub data Picture { file_name: Text, description: Text, contents: List<u8> }
+
+pub fn pictures(colony: Colony) -> List<Picture> {
+  atlas = Atlas(colony)
+  clean_copies("moves", sheet.of_moves(colony), atlas)
+}
+
+fn clean_copies(name: Str, grid: Sheet, atlas: Atlas) -> List<Picture> {
+  description =
+    "{grid.columns} x {grid.rows()} cells of {grid.cell_width} x {grid.cell_height} pixels"
+  [
+    Picture {
+      file_name: "{name}-clean.ppm",
+      description,
+      contents: grid.draw(atlas).ppm(palette.sky),
+    },
+  ]
+}
