@@ -1,5 +1,6 @@
 // Each penguin's moves. A move is four poses long.
 import ./colony { Excuse }
+import ./excuses
 import ./puppet { Extra, Pose }
 
 pub const poses_per_move = 4
@@ -8,12 +9,14 @@ pub type Phase = Int where 0 <= it < poses_per_move
 pub type Poses = [Pose; poses_per_move]
 
 // These are in the order of the sheet's columns.
-pub type Move = wait | waddle | peek | startle | dive | swim
+pub type Move = wait | waddle | excuse | getaway | peek | startle | dive | swim
 
-pub fn poses(move: Move, _excuse: Excuse) -> Poses {
+pub fn poses(move: Move, excuse: Excuse) -> Poses {
   match move {
     :wait => [Pose {}, Pose { squash: 1 }, Pose { squash: 1, eyes: :shut }, Pose {}]
     :waddle => walking(Pose { front_flipper: 35, back_flipper: -45 })
+    :excuse => excuses.routine(excuse).act
+    :getaway => excuses.routine(excuse).getaway
     :peek => peek()
     :startle => startle()
     :dive => dive()

@@ -35,3 +35,20 @@ fn expect_to_fit(move: Move, excuse: Excuse) {
 test "every move fits in its cell, for the most extreme builds" {
   expect_to_fit(each(Move.all), :bow)
 }
+
+test "every excuse fits in its cell, for the most extreme builds" {
+  expect_to_fit(each(Move.excuse, :getaway), each(Excuse.all))
+}
+
+fn sprites(move: Move, excuse: Excuse) -> List<Canvas> {
+  poses(move, excuse).map(pose => puppet.draw(penguin_of(excuse, :bare, false, false), pose))
+}
+
+test "every excuse moves, and looks like no other on the same bird" {
+  move = each(Move.excuse, :getaway)
+  all_sprites = Excuse.all.map(excuse => sprites(move, excuse))
+  for own in all_sprites {
+    expect own[0] != own[1] and own[2] != own[3]
+    expect all_sprites.count(other => other[0] == own[0]) == 1
+  }
+}

@@ -10,6 +10,7 @@ pub const beak: Color = 0xffa022
 pub const far_foot: Color = 0xd97a12
 pub const steel: Color = 0x93a1b5
 pub const cardboard: Color = 0xdcae6c
+pub const straw: Color = 0xffd23e
 pub const water: Color = 0x58aee0
 
 // No sprite uses this, so it can be keyed out of a PPM sheet.

@@ -27,7 +27,7 @@ pub data Pose {
 // A prop whose center is so many pixels forward and up from its anchor.
 pub type Extra { prop: Prop, anchor: Anchor, forward: Int, up: Int }
 
-type Anchor = ground | head
+type Anchor = ground | head | flipper
 
 pub fn Extra.on_ground(prop: Prop, forward: Int, up: Int) -> Extra {
   Extra { prop, anchor: :ground, forward, up }
@@ -35,6 +35,11 @@ pub fn Extra.on_ground(prop: Prop, forward: Int, up: Int) -> Extra {
 
 pub fn Extra.by_head(prop: Prop, forward: Int, up: Int) -> Extra {
   Extra { prop, anchor: :head, forward, up }
+}
+
+// The anchor is the tip of the front flipper.
+pub fn Extra.by_flipper(prop: Prop, forward: Int, up: Int) -> Extra {
+  Extra { prop, anchor: :flipper, forward, up }
 }
 
 pub table Feet | back_x: Int | back_lift: Int | front_x: Int | front_lift: Int {
@@ -104,6 +109,7 @@ pub fn draw(penguin: Penguin, pose: Pose) -> Canvas {
     anchor = match extra.anchor {
       :ground => Spot { x: 0.0, y: 0.0 }
       :head => head.origin
+      :flipper => front_arm.spot(0.0, -7.5)
     }
 
     art = extra.prop.draw(route)
