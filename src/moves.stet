@@ -13,7 +13,7 @@ pub type Move = wait | waddle | excuse | getaway | peek | startle | dive | swim
 
 pub fn poses(move: Move, excuse: Excuse) -> Poses {
   match move {
-    :wait => [Pose {}, Pose { squash: 1 }, Pose { squash: 1, eyes: :shut }, Pose {}]
+    :wait => [Pose {}, Pose { squash: 1 }, Pose { eyes: :shut }, Pose { feet: :front_up }]
     :waddle => walking(Pose { front_flipper: 35, back_flipper: -45 })
     :excuse => excuses.routine(excuse).act
     :getaway => excuses.routine(excuse).getaway

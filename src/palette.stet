@@ -12,6 +12,9 @@ pub const steel: Color = 0x93a1b5
 pub const cardboard: Color = 0xdcae6c
 pub const straw: Color = 0xffd23e
 pub const water: Color = 0x58aee0
+pub const deep_water: Color = 0x1f6fb5
+pub const ice: Color = 0xc3e1f0
+pub const ice_outline: Color = 0x94bfd8
 
 // No sprite uses this, so it can be keyed out of a PPM sheet.
 pub const sky: Color = 0xe4f2f7

@@ -1,0 +1,87 @@
+// The main animation: what each bird is doing in each frame, and where.
+import ./moves { Move, Phase, poses_per_move }
+import ./stage { ice_level, slot_pitch, slot_x }
+import ./timetable { Timetable, stops_per_turn }
+
+// From one stop to the next, the birds first act on the spot, and then change places.
+pub const frames_per_stop = 12
+pub const frames_on_the_spot = poses_per_move
+
+// A bird that changes places arrives with the first frame of the next stop.
+const stride = slot_pitch / (frames_per_stop - frames_on_the_spot + 1)
+
+// How many frames have passed since the last stop.
+pub type Tick = Int where 0 <= it < frames_per_stop
+
+// x is the middle of the bird, and y is the ice or the water that it's on.
+pub data Actor { move: Move, phase: Phase, x: Int, y: Int }
+
+// There's an actor for each bird, in the colony's order.
+pub data Frame { actors: List<Actor>, waves: Phase }
+
+// Four poses, once through in the time between two stops.
+pub fn slow_phase(tick: Tick) -> Phase { tick * poses_per_move / frames_per_stop }
+
+// A bird at rest on the ice. The birds are out of step, so that they don't blink together.
+pub fn waiting(bird: Size, x: Int, tick: Tick) -> Actor {
+  phases: [Phase; frames_per_stop] = [0, 0, 0, 0, 1, 1, 1, 3, 3, 0, 0, 2]
+  Actor { move: :wait, phase: phases[(tick + 5 * bird) % frames_per_stop], x, y: ice_level }
+}
+
+// How far a bird that's changing places has gone.
+pub fn distance_gone(tick: Tick) -> Int { max(tick - frames_on_the_spot + 1, 0) * stride }
+
+fn actor(timetable: Timetable, stop: Int, tick: Tick, bird: Size) -> Actor {
+  require 0 <= stop < timetable.stops.size, bird < timetable.head_count
+
+  slot = timetable.stops[stop][bird]
+  next_slot = timetable.stops[timetable.next_stop(stop)][bird]
+  x = slot_x(timetable.head_count, slot) + (slot - next_slot) * distance_gone(tick)
+  is_under_way = tick >= frames_on_the_spot
+  (phase, y) = (tick % poses_per_move, ice_level)
+  if next_slot > slot {
+    Actor { move: if is_under_way { :getaway } else { :excuse }, phase, x, y }
+  } else if next_slot < slot and is_under_way {
+    Actor { move: :waddle, phase, x, y }
+  } else if slot == 0 {
+    has_just_arrived = stop % stops_per_turn == 0
+    Actor { move: if has_just_arrived { :peek } else { :excuse }, phase: slow_phase(tick), x, y }
+  } else {
+    waiting(bird, x, tick)
+  }
+}
+
+pub fn frame(timetable: Timetable, stop: Int, tick: Tick) -> Frame {
+  require 0 <= stop < timetable.stops.size
+  claim result.actors.size == timetable.head_count
+
+  // At a stop, every bird is exactly in its slot.
+  claim if tick == 0 {
+    every bird, slot in timetable.stops[stop] {
+      result.actors[bird].x == slot_x(timetable.head_count, slot)
+    }
+  }
+
+  actors = List.filled_by(timetable.head_count, bird => actor(timetable, stop, tick, bird))
+  Frame { actors, waves: slow_phase(tick) }
+}
+
+pub fn main_loop(timetable: Timetable) -> List<Frame> {
+  claim result.size == timetable.stops.size * frames_per_stop
+
+  // Nobody jumps from one frame to the next, or from the last frame to the first.
+  claim every at in 1..result.size { is_smooth(result[at - 1], result[at]) }
+  claim is_smooth(result[result.size - 1], result[0])
+
+  List.filled_by(
+    timetable.stops.size * frames_per_stop,
+    at => frame(timetable, at / frames_per_stop, at % frames_per_stop),
+  )
+}
+
+spec fn is_smooth(before: Frame, after: Frame) -> Bool {
+  before.actors.size == after.actors.size and every bird in 0..before.actors.size {
+    -3 <= after.actors[bird].x - before.actors[bird].x <= 3
+      and after.actors[bird].y == before.actors[bird].y
+  }
+}
