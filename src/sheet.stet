@@ -3,10 +3,13 @@
 // Every file is drawn from the same scenes and the same stamps, so they can't disagree.
 import ./canvas { Canvas, Point }
 import ./colony { Colony }
+import ./film { Frame }
 import ./moves { Move, Phase, poses_per_move }
-import ./puppet { sprite_size }
+import ./puppet { baseline, sprite_size }
+import ./stage
+import ./timetable { HeadCount }
 
-pub data Stamp { bird: Int, move: Move, phase: Phase }
+pub type Stamp = sprite(bird: Int, move: Move, phase: Phase) | ledge(waves: Phase)
 
 pub data Placement { stamp: Stamp, corner: Point }
 
@@ -21,9 +24,13 @@ pub fn Atlas.new(colony: Colony) -> Atlas {
   for bird, penguin in colony.penguins {
     for move in Move.all {
       for phase, pose in moves.poses(move, penguin.excuse) {
-        canvases[Stamp { bird, move, phase }] = puppet.draw(penguin, pose)
+        canvases[:sprite(bird, move, phase)] = puppet.draw(penguin, pose)
       }
     }
+  }
+
+  for waves in 0..poses_per_move {
+    canvases[:ledge(waves)] = stage.draw_ledge(colony.timetable.head_count, waves)
   }
 
   Atlas { canvases }
@@ -65,11 +72,34 @@ pub fn of_moves(colony: Colony) -> Sheet {
   for bird in 0..colony.penguins.size {
     for move in Move.all {
       for phase in 0..poses_per_move {
-        cells.push([Placement { stamp: Stamp { bird, move, phase }, corner: Point { x: 0, y: 0 } }])
+        cells.push([Placement { stamp: :sprite(bird, move, phase), corner: Point { x: 0, y: 0 } }])
       }
     }
   }
 
   columns = Move.all.size * poses_per_move
   Sheet { cell_width: sprite_size, cell_height: sprite_size, columns, cells }
+}
+
+pub fn of_frames(head_count: HeadCount, frames: [Frame], columns: Size) -> Sheet {
+  Sheet {
+    cell_width: stage.frame_width(head_count),
+    cell_height: stage.frame_height,
+    columns,
+    cells: frames.map(frame => scene_of(frame)),
+  }
+}
+
+// The ledge goes under everyone, and a bird that's performing goes over its neighbors.
+pub fn scene_of(frame: Frame) -> Scene {
+  var scene: Scene = [Placement { stamp: :ledge(frame.waves), corner: Point { x: 0, y: 0 } }]
+  for is_performing in [false, true] {
+    for bird, actor in frame.actors {
+      if (actor.move is :wait | :waddle) == is_performing { continue }
+      corner = Point { x: actor.x - sprite_size / 2, y: actor.y - baseline }
+      scene.push(Placement { stamp: :sprite(bird, actor.move, actor.phase), corner })
+    }
+  }
+
+  scene
 }

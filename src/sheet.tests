@@ -17,3 +17,19 @@ test "cutting the sheet of moves every 40 pixels gives back each sprite whole" {
     }
   }
 }
+
+test "each frame has every bird once, and wholly inside it" (seed: u64, head_count: HeadCount) {
+  grid = of_frames(head_count, film.main_loop(Colony(seed, head_count).timetable), 12)
+  expect grid.rows() == 3 * head_count
+  for scene in grid.cells {
+    var birds = List<Int>()
+    for placement in scene {
+      :sprite(bird, _, _) = placement.stamp else continue
+      birds.push(bird)
+      expect 0 <= placement.corner.x <= grid.cell_width - sprite_size
+      expect 0 <= placement.corner.y <= grid.cell_height - sprite_size
+    }
+
+    expect birds.sorted() == List.filled_by(head_count, bird => bird)
+  }
+}
