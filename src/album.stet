@@ -3,25 +3,34 @@ import ./colony { Colony }
 import ./film { frames_per_stop }
 import ./palette
 import ./sheet { Atlas, Sheet }
+import ./svg
 
 pub data Picture { file_name: Text, description: Text, contents: List<u8> }
 
 pub fn pictures(colony: Colony) -> List<Picture> {
   atlas = Atlas(colony)
   head_count = colony.timetable.head_count
-  main_loop = film.main_loop(colony.timetable)
-  clean_copies("moves", sheet.of_moves(colony), atlas)
-    + clean_copies("loop", sheet.of_frames(head_count, main_loop, frames_per_stop), atlas)
+  main_loop = sheet.of_frames(head_count, film.main_loop(colony.timetable), frames_per_stop)
+  var album = List<Picture>()
+  album.push(animation("loop", "the shuffle, animated", main_loop, atlas))
+  album.append(clean_copies("moves", sheet.of_moves(colony), atlas))
+  album.append(clean_copies("loop", main_loop, atlas))
+  album
+}
+
+fn svg_picture(name: Str, description: Str, take source: Text) -> Picture {
+  Picture { file_name: "{name}.svg", description, contents: source.into_bytes() }
+}
+
+fn animation(name: Str, description: Str, grid: Sheet, atlas: Atlas) -> Picture {
+  svg_picture(name, description, svg.animation(description, grid, atlas))
 }
 
 fn clean_copies(name: Str, grid: Sheet, atlas: Atlas) -> List<Picture> {
-  description =
-    "{grid.columns} x {grid.rows()} cells of {grid.cell_width} x {grid.cell_height} pixels"
+  description = "{grid.columns} x {grid.rows()} cells of {grid.cell_width} x {grid.cell_height}"
+  bitmap = grid.draw(atlas).ppm(palette.sky)
   [
-    Picture {
-      file_name: "{name}-clean.ppm",
-      description,
-      contents: grid.draw(atlas).ppm(palette.sky),
-    },
+    svg_picture("{name}-clean", description, svg.clean(description, grid, atlas)),
+    Picture { file_name: "{name}-clean.ppm", description, contents: bitmap },
   ]
 }
