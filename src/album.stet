@@ -1,5 +1,6 @@
 // All the files that are made for a colony.
 import ./colony { Colony }
+import ./ending
 import ./film { frames_per_stop }
 import ./palette
 import ./sheet { Atlas, Sheet }
@@ -10,11 +11,19 @@ pub data Picture { file_name: Text, description: Text, contents: List<u8> }
 pub fn pictures(colony: Colony) -> List<Picture> {
   atlas = Atlas(colony)
   head_count = colony.timetable.head_count
-  main_loop = sheet.of_frames(head_count, film.main_loop(colony.timetable), frames_per_stop)
+  loop_frames = film.main_loop(colony.timetable)
+  ending_frames = ending.frames(colony.timetable)
+  lead_in = loop_frames[..ending.fork_stop * frames_per_stop]
+  main_loop = sheet.of_frames(head_count, loop_frames, frames_per_stop)
+  other_ending = sheet.of_frames(head_count, ending_frames, frames_per_stop)
+  whole_story = sheet.of_frames(head_count, lead_in + ending_frames, frames_per_stop)
+
   var album = List<Picture>()
   album.push(animation("loop", "the shuffle, animated", main_loop, atlas))
+  album.push(animation("ending", "the other ending, animated", whole_story, atlas))
   album.append(clean_copies("moves", sheet.of_moves(colony), atlas))
   album.append(clean_copies("loop", main_loop, atlas))
+  album.append(clean_copies("ending", other_ending, atlas))
   album
 }
 

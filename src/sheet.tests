@@ -1,3 +1,5 @@
+import ./ending
+
 fn cut_out(page: Canvas, left: Int, top: Int, size: Size) -> Canvas {
   var cell = Canvas(size, size)
   for y in 0..size {
@@ -19,8 +21,9 @@ test "cutting the sheet of moves every 40 pixels gives back each sprite whole" {
 }
 
 test "each frame has every bird once, and wholly inside it" (seed: u64, head_count: HeadCount) {
-  grid = of_frames(head_count, film.main_loop(Colony(seed, head_count).timetable), 12)
-  expect grid.rows() == 3 * head_count
+  timetable = Colony(seed, head_count).timetable
+  grid = of_frames(head_count, film.main_loop(timetable) + ending.frames(timetable), 12)
+  expect grid.rows() == 3 * head_count + 4
   for scene in grid.cells {
     var birds = List<Int>()
     for placement in scene {

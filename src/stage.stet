@@ -9,7 +9,10 @@ pub const slot_pitch = 27
 
 pub const frame_height = 54
 pub const ice_level = baseline
-pub const sea_level = ice_level + 8
+
+// Where a swimmer floats. The far waves reach a little higher, so that it has water behind it.
+pub const sea_level = ice_level + 11
+const horizon = sea_level - 4
 
 // Slots carry on past both ends of the queue. There's a spare one on the ice for the last bird to
 // step back into, and there are two over the water.
@@ -33,7 +36,7 @@ pub fn draw_ledge(head_count: HeadCount, phase: Phase) -> Canvas {
   for y in ice_level..frame_height {
     for x in 0..ledge.width {
       inland = brink_x(head_count) - x
-      ledge.paint(x, y, ice(inland, y - ice_level) else sea(x + 3 * phase, y - sea_level))
+      ledge.paint(x, y, ice(inland, y - ice_level) else sea(x + 3 * phase, y - horizon))
     }
   }
 
@@ -53,7 +56,7 @@ fn ice(inland: Int, depth: Int) -> Color? {
 fn sea(x: Int, depth: Int) -> Color? {
   surface = if x % 12 < 4 { -1 } else { 0 }
   if depth < surface { return none }
-  is_glint = depth == 4 and (x + 5) % 12 < 3
+  is_glint = depth == 5 and (x + 5) % 12 < 3
   if depth == surface or is_glint { palette.water } else { palette.deep_water }
 }
 
@@ -65,5 +68,5 @@ test "the queue and the spare slot are on the ice, and the sea slot is in the se
   }
 
   expect ledge.pixel(slot_x(head_count, sea_slot), ice_level + 1) == none
-  expect ledge.pixel(slot_x(head_count, sea_slot), sea_level + 1) == palette.deep_water
+  expect ledge.pixel(slot_x(head_count, sea_slot), sea_level) == palette.deep_water
 }

@@ -1,0 +1,117 @@
+// The other ending: everyone steps back at once, except the bird who's busy with its excuse.
+import ./film { Actor, Frame, Tick, frames_on_the_spot, frames_per_stop, slow_phase }
+import ./moves { Move, Phase, poses_per_move }
+import ./stage { ice_level, sea_level, sea_slot, slot_x }
+import ./timetable { Timetable }
+
+// The ending takes over from the loop at this stop, in the middle of the diver's turn at the edge.
+pub const fork_stop = 1
+pub const diver = 0
+
+// The ending's stops. The first is the same frame as the loop's `fork_stop`.
+pub table Stop | station: Str {
+  fork         | "On the Count of Three"
+  left_behind  | "Volunteer's Point"
+  in_the_air   | "Mind the Gap"
+  in_the_sea   | "The Sea"
+}
+
+// How the diver gets from the edge to the sea, a frame at a time.
+data Cue { move: Move, phase: Phase, out: Int = 0, y: Int = ice_level }
+
+const take_off: [Cue; frames_per_stop] = [
+  Cue { move: :startle, phase: 0 },
+  Cue { move: :startle, phase: 0 },
+  Cue { move: :startle, phase: 0 },
+  Cue { move: :startle, phase: 1 },
+  Cue { move: :startle, phase: 1 },
+  Cue { move: :startle, phase: 2, out: 1 },
+  Cue { move: :startle, phase: 3, out: 2 },
+  Cue { move: :startle, phase: 2, out: 3 },
+  Cue { move: :startle, phase: 3, out: 4 },
+  Cue { move: :dive, phase: 0, out: 6 },
+  Cue { move: :dive, phase: 1, out: 14 },
+  Cue { move: :dive, phase: 1, out: 21 },
+]
+
+const splashdown: [Cue; frames_per_stop] = [
+  Cue { move: :dive, phase: 2, out: 27 },
+  Cue { move: :dive, phase: 2, out: 32, y: sea_level },
+  Cue { move: :dive, phase: 3, out: 38, y: sea_level },
+  Cue { move: :dive, phase: 3, out: 39, y: sea_level + 1 },
+  Cue { move: :dive, phase: 3, out: 40, y: sea_level },
+  Cue { move: :dive, phase: 3, out: 41, y: sea_level + 1 },
+  Cue { move: :swim, phase: 2, out: 42, y: sea_level },
+  Cue { move: :swim, phase: 3, out: 44, y: sea_level },
+  Cue { move: :swim, phase: 0, out: 46, y: sea_level },
+  Cue { move: :swim, phase: 1, out: 48, y: sea_level },
+  Cue { move: :swim, phase: 2, out: 50, y: sea_level },
+  Cue { move: :swim, phase: 3, out: 52, y: sea_level },
+]
+
+fn Cue.actor(self, edge_x: Int) -> Actor {
+  Actor { move: @move, phase: @phase, x: edge_x + @out, y: @y }
+}
+
+fn diving(timetable: Timetable, stop: Stop, tick: Tick) -> Actor {
+  edge_x = slot_x(timetable.head_count, 0)
+  sea_x = slot_x(timetable.head_count, sea_slot)
+  match stop {
+    :fork => Actor { move: :excuse, phase: slow_phase(tick), x: edge_x, y: ice_level }
+    :left_behind => take_off[tick].actor(edge_x)
+    :in_the_air => splashdown[tick].actor(edge_x)
+    :in_the_sea => Actor { move: :swim, phase: tick % poses_per_move, x: sea_x, y: sea_level }
+  }
+}
+
+fn staying_dry(timetable: Timetable, stop: Stop, tick: Tick, bird: Size) -> Actor {
+  slot = timetable.stops[fork_stop][bird]
+  safe_x = slot_x(timetable.head_count, slot + 1)
+  match stop {
+    :fork => {
+      x = slot_x(timetable.head_count, slot) - film.distance_gone(tick)
+      Actor { move: :getaway, phase: tick % poses_per_move, x, y: ice_level }
+    }
+    :left_behind | :in_the_air => film.waiting(bird, safe_x, tick)
+    :in_the_sea => Actor { move: :peek, phase: slow_phase(tick), x: safe_x, y: ice_level }
+  }
+}
+
+pub fn frame(timetable: Timetable, stop: Stop, tick: Tick) -> Frame {
+  claim result.actors.size == timetable.head_count
+
+  if stop == :fork and tick < frames_on_the_spot { return film.frame(timetable, fork_stop, tick) }
+  actors = List.filled_by(timetable.head_count, bird => {
+    if bird == diver {
+      diving(timetable, stop, tick)
+    } else {
+      staying_dry(timetable, stop, tick, bird)
+    }
+  })
+
+  Frame { actors, waves: slow_phase(tick) }
+}
+
+pub fn frames(timetable: Timetable) -> List<Frame> {
+  Stop.all.flat_map(stop => List.filled_by(frames_per_stop, tick => frame(timetable, stop, tick)))
+}
+
+// In each frame before the next stop, all but the diver have gone back by the same distance.
+pub proof fn everyone_else_steps_back_at_once(timetable: Timetable, tick: Tick, bird: Int) {
+  require 0 <= bird < timetable.head_count
+
+  spec start = film.frame(timetable, fork_stop, 0).actors[bird].x
+  claim frame(timetable, :fork, tick).actors[bird].x
+    == start - if bird == diver or tick < 4 { 0 } else { 3 * (tick - 3) }
+  claim frame(timetable, :left_behind, 0).actors[bird].x
+    == start - if bird == diver { 0 } else { stage.slot_pitch }
+}
+
+pub proof fn only_the_diver_gets_wet(timetable: Timetable, stop: Stop, tick: Tick, bird: Int) {
+  require 0 <= bird < timetable.head_count
+
+  spec actor = frame(timetable, stop, tick).actors[bird]
+  spec brink = stage.brink_x(timetable.head_count)
+  claim if bird != diver { 0 < actor.x < brink and actor.y == ice_level }
+  claim if bird == diver and stop == :in_the_sea { actor.x > brink and actor.y == sea_level }
+}
