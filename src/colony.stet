@@ -1,8 +1,13 @@
 // The cast: what each penguin is called, how it looks and how it gets out of going first.
 import random
+import ./stations
 import ./timetable { HeadCount, Timetable }
 
-pub type Colony { pub readonly penguins: List<Penguin>, pub readonly timetable: Timetable }
+pub type Colony {
+  pub readonly penguins: List<Penguin>,
+  pub readonly timetable: Timetable,
+  pub readonly station_names: List<Text>,
+}
   claim @penguins.size == @timetable.head_count
 
 pub data Penguin { name: Text, route: Route, excuse: Excuse, build: Build }
@@ -82,7 +87,8 @@ pub fn Colony.new(seed: u64, head_count: HeadCount) -> Colony {
     penguins.push(Penguin { name: cast[bird], route: routes[bird], excuse: excuses[bird], build })
   }
 
-  Colony { penguins, timetable: Timetable.shuffled(head_count, edit rng) }
+  timetable = Timetable.shuffled(head_count, edit rng)
+  Colony { penguins, timetable, station_names: stations.name_stops(excuses, edit rng) }
 }
 
 fn cast_excuses(head_count: HeadCount, edit rng: random.Rng) -> List<Excuse> {

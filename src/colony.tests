@@ -14,3 +14,9 @@ test "the seed decides the colony" (seed: u64) {
   expect Colony(seed, 5) == Colony(seed, 5)
   expect Colony(seed, 5) != Colony(seed +% 1, 5)
 }
+
+test "every stop has a name of its own" (seed: u64, head_count: HeadCount) {
+  colony = Colony(seed, head_count)
+  expect colony.station_names.size == colony.timetable.stops.size
+  expect Set.of(colony.station_names).size == colony.timetable.stops.size
+}
