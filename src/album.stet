@@ -5,6 +5,7 @@ import ./film { frames_per_stop }
 import ./palette
 import ./sheet { Atlas, Sheet }
 import ./svg
+import ./transit_map
 
 pub data Picture { file_name: Text, description: Text, contents: List<u8> }
 
@@ -19,6 +20,7 @@ pub fn pictures(colony: Colony) -> List<Picture> {
   whole_story = sheet.of_frames(head_count, lead_in + ending_frames, frames_per_stop)
 
   var album = List<Picture>()
+  album.push(svg_picture("map", "who slipped behind whom", transit_map.draw(colony, atlas)))
   album.push(animation("loop", "the shuffle, animated", main_loop, atlas))
   album.push(animation("ending", "the other ending, animated", whole_story, atlas))
   album.append(clean_copies("moves", sheet.of_moves(colony), atlas))

@@ -16,6 +16,8 @@ pub const deep_water: Color = 0x1f6fb5
 pub const ice: Color = 0xc3e1f0
 pub const ice_outline: Color = 0x94bfd8
 
+pub const paper: Color = 0xf3f8fa
+
 // No sprite uses this, so it can be keyed out of a PPM sheet.
 pub const sky: Color = 0xe4f2f7
 

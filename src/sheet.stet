@@ -90,9 +90,15 @@ pub fn of_frames(head_count: HeadCount, frames: [Frame], columns: Size) -> Sheet
   }
 }
 
-// The ledge goes under everyone, and a bird that's performing goes over its neighbors.
-pub fn scene_of(frame: Frame) -> Scene {
-  var scene: Scene = [Placement { stamp: :ledge(frame.waves), corner: Point { x: 0, y: 0 } }]
+pub fn scene_of(frame: Frame) -> Scene { [ledge_in(frame)] + birds_in(frame) }
+
+pub fn ledge_in(frame: Frame) -> Placement {
+  Placement { stamp: :ledge(frame.waves), corner: Point { x: 0, y: 0 } }
+}
+
+// A bird that's performing goes over its neighbors.
+pub fn birds_in(frame: Frame) -> Scene {
+  var scene = List<Placement>()
   for is_performing in [false, true] {
     for bird, actor in frame.actors {
       if (actor.move is :wait | :waddle) == is_performing { continue }
