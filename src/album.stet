@@ -24,6 +24,9 @@ pub fn pictures(colony: Colony) -> List<Picture> {
   album.push(animation("loop", "the shuffle, animated", main_loop, atlas))
   album.push(animation("ending", "the other ending, animated", whole_story, atlas))
   album.append(clean_copies("moves", sheet.of_moves(colony), atlas))
+  album.append(
+    clean_copies("map", sheet.of_frames(head_count, transit_map.frames(colony), 1), atlas)
+  )
   album.append(clean_copies("loop", main_loop, atlas))
   album.append(clean_copies("ending", other_ending, atlas))
   album

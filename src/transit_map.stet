@@ -1,7 +1,8 @@
 // The group sheet: the frames at each stop run down the page, joined by a line for each bird.
 import markup
-import ./canvas { Point }
+import ./canvas { Color, Point }
 import ./colony { Colony }
+import ./ending { diver, fork_stop }
 import ./film { Frame }
 import ./lettering { heading_height, label, margin }
 import ./network { bend_top, row_pitch }
@@ -10,7 +11,11 @@ import ./sheet { Atlas }
 import ./stage { frame_height, ice_level, slot_pitch }
 import ./svg { hex }
 
-const names_width = 96
+const names_width = 104
+const line_width = 4
+
+// How far the branch line runs on below its last frame.
+const terminus_depth = 30
 
 // Frames, one below another. The corner is the first one's top left.
 data Column { rows: List<Frame>, corner: Point }
@@ -25,18 +30,42 @@ fn loop_rows(colony: Colony) -> List<Frame> {
   List.filled_by(stops + 1, row => film.frame(colony.timetable, row % stops, 0))
 }
 
-pub fn draw(colony: Colony, atlas: Atlas) -> Text {
-  corner = Point { x: margin + names_width, y: heading_height + margin }
-  main = Column { rows: loop_rows(colony), corner }
-  width = main.corner.x + stage.frame_width(colony.timetable.head_count) + margin
+fn branch_rows(colony: Colony) -> List<Frame> {
+  ending.Stop.all.map(stop => ending.frame(colony.timetable, stop, 0))
+}
 
-  var body = svg.definitions(main.rows.map(frame => sheet.scene_of(frame)), atlas)
-  body.add(ledges(main))
-  body.add(lines(colony, main))
+// The frames on the map: the loop's, and then the branch's.
+pub fn frames(colony: Colony) -> List<Frame> { loop_rows(colony) + branch_rows(colony) }
+
+pub fn draw(colony: Colony, atlas: Atlas) -> Text {
+  frame_width = stage.frame_width(colony.timetable.head_count)
+  main = Column {
+    rows: loop_rows(colony),
+    corner: Point { x: margin + names_width, y: heading_height + margin },
+  }
+
+  branch = Column {
+    rows: branch_rows(colony),
+    corner: Point { x: main.corner.x + frame_width + margin, y: main.top(fork_stop + 1) },
+  }
+
+  width = branch.corner.x + frame_width + names_width + margin
+  height = main.bottom() + margin
+
+  var body = svg.definitions(frames(colony).map(frame => sheet.scene_of(frame)), atlas)
+  body.add(open_sea(branch, width - margin, main.bottom()))
+  for column in [main, branch] { body.add(ledges(column)) }
+  body.add(branch_lines(colony, main, branch))
+  body.add(loop_lines(colony, main))
   body.add(interchanges(colony, main))
-  body.add(birds(main))
+  for column in [main, branch] {
+    body.add(ticks(colony, column))
+    body.add(birds(column))
+  }
+
   body.add(loop_names(colony, main))
-  lettering.poster("A map of who slipped behind whom", width, main.bottom() + margin, body)
+  body.add(branch_names(branch, frame_width))
+  lettering.poster("A map of who slipped behind whom", width, height, body)
 }
 
 fn ledges(column: Column) -> Html {
@@ -57,28 +86,82 @@ fn birds(column: Column) -> Html {
   Html.join(drawn)
 }
 
-fn points_text(points: [Point], origin: Point) -> Text {
-  points.map(point => "{origin.x + point.x},{origin.y + point.y}").join(" ")
+// The corners of a bird's line through a column, on the page. It ends at its last station's tick.
+fn Column.track(self, bird: Int) -> List<Point> {
+  corners = network.track_of(bird, @rows)
+  last = corners[corners.size - 1]
+  whole = corners + [Point { x: last.x, y: last.y + 10 }]
+  whole.map(point => Point { x: @corner.x + point.x, y: @corner.y + point.y })
 }
 
-// Each bird's line, with a station's tick on the ice under it in each frame.
-fn lines(colony: Colony, column: Column) -> Html {
+fn loop_lines(colony: Colony, main: Column) -> Html {
+  var drawn = List<Html>()
+  for bird, penguin in colony.penguins { drawn.push(line(main.track(bird), penguin.route.color)) }
+  Html.join(drawn)
+}
+
+// The diver's line forks off the loop and runs on into the sea. The rest begin and end on the ice.
+fn branch_lines(colony: Colony, main: Column, branch: Column) -> Html {
   var drawn = List<Html>()
   for bird, penguin in colony.penguins {
-    color = hex(penguin.route.color)
-    points = points_text(network.track_of(bird, column.rows), column.corner)
-    var ticks = ""
-    for row, frame in column.rows {
-      actor = frame.actors[bird]
-      if actor.x > stage.brink_x(colony.timetable.head_count) { continue }
-      ticks.add("M{column.corner.x + actor.x - 2} {column.top(row) + ice_level}h4v7h4v3h-8z")
+    if bird != diver {
+      drawn.push(hollow_line(branch.track(bird), penguin.route.color))
     }
-
-    drawn.push("<polyline class='line' stroke='{color}' points='{points}'/>\n")
-    drawn.push("<path fill='{color}' d='{ticks}'/>\n")
   }
 
-  "<g fill='none' stroke-width='4' stroke-linejoin='round'>\n{drawn}</g>\n"
+  track = branch.track(diver)
+  from_x = main.corner.x + main.rows[fork_stop].actors[diver].x
+  (to_x, fork_y, bend) = (track[0].x, main.top(fork_stop) + bend_top, slot_pitch / 2)
+  junction = [
+    Point { x: from_x, y: fork_y },
+    Point { x: from_x + bend, y: fork_y + bend },
+    Point { x: to_x - bend, y: fork_y + bend },
+    Point { x: to_x, y: fork_y + 2 * bend },
+  ]
+
+  end = Point { x: track[track.size - 1].x, y: branch.bottom() + terminus_depth }
+  color = colony.penguins[diver].route.color
+  drawn.push("""
+    <path stroke='{hex(palette.white)}' stroke-width='8' d='M{end.x} {branch.bottom()}V{end.y}m-12 0h24'/>
+    {hollow_line(junction[..] + track + [end], color)}
+    <path stroke='{hex(color)}' stroke-width='{line_width}' d='M{end.x - 10} {end.y}h20'/>
+
+    """)
+  Html.join(drawn)
+}
+
+fn points_text(points: [Point]) -> Text { points.map(point => "{point.x},{point.y}").join(" ") }
+
+fn line(points: [Point], color: Color) -> Html {
+  """
+    <polyline class='line' fill='none' stroke='{hex(color)}' stroke-width='{line_width}' stroke-linejoin='round' points='{points_text(points)}'/>
+
+    """
+}
+
+// This is how transit maps draw a limited service.
+fn hollow_line(points: [Point], color: Color) -> Html {
+  """
+    {line(points, color)}<polyline fill='none' stroke='{hex(palette.white)}' stroke-width='1.3' points='{points_text(points)}'/>
+
+    """
+}
+
+// A station's tick, on the ice under each bird.
+fn ticks(colony: Colony, column: Column) -> Html {
+  var drawn = List<Html>()
+  for bird, penguin in colony.penguins {
+    var outline = ""
+    for row, frame in column.rows {
+      x = frame.actors[bird].x
+      if x > stage.brink_x(colony.timetable.head_count) { continue }
+      outline.add("M{column.corner.x + x - 2} {column.top(row) + ice_level + 7}h8v3h-8z")
+    }
+
+    drawn.push("<path fill='{hex(penguin.route.color)}' d='{outline}'/>\n")
+  }
+
+  Html.join(drawn)
 }
 
 // A ring where two lines cross, which says who slipped behind whom when it's pointed at.
@@ -110,4 +193,31 @@ fn loop_names(colony: Colony, column: Column) -> Html {
   }
 
   Html.join(drawn)
+}
+
+fn branch_names(branch: Column, frame_width: Int) -> Html {
+  var drawn = List<Html>()
+  for row, stop in ending.Stop.all {
+    (x, y) = (branch.corner.x + frame_width + 6, branch.top(row) + ice_level + 2)
+    drawn.push(label(stop.station, x, y, :name))
+    note = match stop {
+      :fork => "stop {fork_stop + 1}, but then..."
+      :left_behind => "everyone else steps back"
+      :in_the_air => "no return tickets"
+      :in_the_sea => "terminus"
+    }
+
+    drawn.push(label(note, x, y + 9, :note))
+  }
+
+  Html.join(drawn)
+}
+
+// The water under the branch's last frame, down to the foot of the page.
+fn open_sea(branch: Column, right: Int, bottom: Int) -> Html {
+  (left, top) = (branch.corner.x, branch.bottom())
+  """
+    <rect class='sea' x='{left}' y='{top}' width='{right - left}' height='{bottom - top}' fill='{hex(palette.deep_water)}'/>
+
+    """
 }

@@ -40,6 +40,7 @@ fn footprints(source: Str, bird: Int) -> List<Spot> {
   })
 }
 
+// The bird's line on the branch, and then its line on the loop.
 fn lines_of(source: Str, colony: Colony, bird: Int) -> List<List<Spot>> {
   color = "#{colony.penguins[bird].route.color.hex(6)}"
   own = tags(source, "polyline class='line'").filter(tag => attribute(tag, "stroke") == color)
@@ -52,9 +53,9 @@ test "the lines and the interchanges match the frames" (seed: u64, head_count: H
   source = draw(colony, Atlas(colony))
   rows = 3 * head_count + 1
   feet = List.filled_by(head_count, bird => footprints(source, bird))
-  routes = List.filled_by(head_count, bird => lines_of(source, colony, bird)[0])
+  routes = List.filled_by(head_count, bird => lines_of(source, colony, bird)[1])
   for bird, route in routes {
-    expect feet[bird].size >= rows
+    expect feet[bird].size == rows + 4
     for foot in feet[bird][..rows] { expect x_at(route, foot.y) == foot.x }
     expect feet[bird][rows - 1].x == feet[bird][0].x
   }
@@ -82,4 +83,41 @@ test "the lines and the interchanges match the frames" (seed: u64, head_count: H
 
   expect rings.size == swap_count
   expect swap_count == head_count * (head_count - 1)
+}
+
+test "one branch line leaves the loop and ends in the sea" (seed: u64, head_count: HeadCount) {
+  set_time_limit(120s)
+  colony = Colony(seed, head_count)
+  source = draw(colony, Atlas(colony))
+  sea = tags(source, "rect class='sea'")[0]
+  (left, top) = (number(attribute(sea, "x")), number(attribute(sea, "y")))
+  (right, bottom) = (left + number(attribute(sea, "width")), top + number(attribute(sea, "height")))
+  var divers = 0
+  for bird in 0..head_count {
+    [branch, main] = lines_of(source, colony, bird) else panic("each bird has two lines")
+    feet = footprints(source, bird)[3 * head_count + 1..]
+    for foot in feet { expect x_at(branch, foot.y) == foot.x }
+    for at in 1..branch.size {
+      (across, down) = ((branch[at].x - branch[at - 1].x).abs(), branch[at].y - branch[at - 1].y)
+      expect across == 0.0 or down == 0.0 or across == down
+    }
+
+    end = branch[branch.size - 1]
+    if left < end.x < right and top < end.y < bottom {
+      divers += 1
+      expect x_at(main, branch[0].y) == branch[0].x
+      expect feet[1].x == feet[0].x
+    } else {
+      expect feet[1].x == feet[0].x - 27.0
+    }
+  }
+
+  expect divers == 1
+}
+
+test "the map's frames are the animation's" (seed: u64, head_count: HeadCount) {
+  colony = Colony(seed, head_count)
+  played = film.main_loop(colony.timetable)
+  stops = (played + [played[0]]).chunks(12).map(run => run[0])
+  expect frames(colony) == stops + ending.frames(colony.timetable).chunks(12).map(run => run[0])
 }
