@@ -4,6 +4,7 @@ import ./stations
 import ./timetable { HeadCount, Timetable }
 
 pub type Colony {
+  pub readonly seed: u64,
   pub readonly penguins: List<Penguin>,
   pub readonly timetable: Timetable,
   pub readonly station_names: List<Text>,
@@ -88,7 +89,7 @@ pub fn Colony.new(seed: u64, head_count: HeadCount) -> Colony {
   }
 
   timetable = Timetable.shuffled(head_count, edit rng)
-  Colony { penguins, timetable, station_names: stations.name_stops(excuses, edit rng) }
+  Colony { seed, penguins, timetable, station_names: stations.name_stops(excuses, edit rng) }
 }
 
 fn cast_excuses(head_count: HeadCount, edit rng: random.Rng) -> List<Excuse> {

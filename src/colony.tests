@@ -12,7 +12,7 @@ test "one moonwalks, one bows and one looks at its feet" (seed: u64, head_count:
 
 test "the seed decides the colony" (seed: u64) {
   expect Colony(seed, 5) == Colony(seed, 5)
-  expect Colony(seed, 5) != Colony(seed +% 1, 5)
+  expect Colony(seed, 5).penguins != Colony(seed +% 1, 5).penguins
 }
 
 test "every stop has a name of its own" (seed: u64, head_count: HeadCount) {

@@ -1,5 +1,6 @@
 // The type and the heading that the two posters share.
 import markup
+import ./colony { Colony }
 import ./palette
 import ./svg { hex }
 
@@ -23,8 +24,9 @@ pub fn label(words: Str, x: Int, y: Int, style: Style, align: Align = :start) ->
 }
 
 // A sheet of paper with a heading, under which the body is drawn.
-pub fn poster(subtitle: Str, width: Int, height: Int, body: Html) -> Text {
+pub fn poster(colony: Colony, subject: Str, width: Int, height: Int, body: Html) -> Text {
   title = "After You, Penguin Lines"
+  subtitle = "{subject}. Seed {colony.seed}, {colony.penguins.size} penguins."
   page: Html = """
     <rect width='{width}' height='{height}' fill='{hex(palette.paper)}'/>
     <rect width='{width}' height='{heading_height}' fill='{hex(palette.ink)}'/>

@@ -18,7 +18,7 @@ fn id(stamp: Stamp) -> Text {
 }
 
 // Returns a path for each color, made of the runs of that color in each row.
-fn pixels(canvas: Canvas) -> List<Html> {
+pub fn pixels(canvas: Canvas) -> List<Html> {
   var runs = Map<Color, Text>()
   for y in 0..canvas.height {
     var start = 0

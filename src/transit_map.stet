@@ -2,6 +2,7 @@
 import markup
 import ./canvas { Color, Point }
 import ./colony { Colony }
+import ./deep_sea
 import ./ending { diver, fork_stop }
 import ./film { Frame }
 import ./lettering { heading_height, label, margin }
@@ -53,7 +54,8 @@ pub fn draw(colony: Colony, atlas: Atlas) -> Text {
   height = main.bottom() + margin
 
   var body = svg.definitions(frames(colony).map(frame => sheet.scene_of(frame)), atlas)
-  body.add(open_sea(branch, width - margin, main.bottom()))
+  sea_corner = Point { x: branch.corner.x, y: branch.bottom() }
+  body.add(deep_sea.draw(colony.seed, sea_corner, frame_width, main.bottom() - branch.bottom()))
   for column in [main, branch] { body.add(ledges(column)) }
   body.add(branch_lines(colony, main, branch))
   body.add(loop_lines(colony, main))
@@ -65,7 +67,8 @@ pub fn draw(colony: Colony, atlas: Atlas) -> Text {
 
   body.add(loop_names(colony, main))
   body.add(branch_names(branch, frame_width))
-  lettering.poster("A map of who slipped behind whom", width, height, body)
+  body.add(key(colony, Point { x: branch.corner.x, y: main.corner.y }))
+  lettering.poster(colony, "A map of who slipped behind whom", width, height, body)
 }
 
 fn ledges(column: Column) -> Html {
@@ -213,11 +216,26 @@ fn branch_names(branch: Column, frame_width: Int) -> Html {
   Html.join(drawn)
 }
 
-// The water under the branch's last frame, down to the foot of the page.
-fn open_sea(branch: Column, right: Int, bottom: Int) -> Html {
-  (left, top) = (branch.corner.x, branch.bottom())
-  """
-    <rect class='sea' x='{left}' y='{top}' width='{right - left}' height='{bottom - top}' fill='{hex(palette.deep_water)}'/>
+// Who each line is, and what the symbols mean. It fits above the junction, for any head count.
+fn key(colony: Colony, corner: Point) -> Html {
+  (per_column, column_width, entry_height) = (4, 136, 23)
+  var drawn = label("Key to lines", corner.x, corner.y + 6, :name)
+  for bird, penguin in colony.penguins {
+    x = corner.x + bird / per_column * column_width
+    y = corner.y + 24 + bird % per_column * entry_height
+    drawn.add("<path fill='{hex(penguin.route.color)}' d='M{x} {y - 5}h16v{line_width}h-16z'/>\n")
+    drawn.add(label("{penguin.name} line", x + 21, y, :name))
+    drawn.add(label(penguin.excuse.description, x + 21, y + 9, :note))
+  }
 
-    """
+  y = corner.y + 27 + min(colony.penguins.size, per_column) * entry_height
+  (ink, second_x) = (hex(palette.ink), corner.x + column_width)
+  drawn.add("""
+    <g fill='{hex(palette.white)}' stroke='{ink}'>
+    <circle cx='{corner.x + 8}' cy='{y - 3}' r='5' stroke-width='2'/>
+    <path d='M{second_x} {y - 4}h16v3h-16z' stroke-width='1.3'/></g>
+    {label("Interchange: two birds swap", corner.x + 21, y, :note)}
+    {label("Branch: the other ending", second_x + 21, y, :note)}
+    """)
+  drawn
 }

@@ -121,3 +121,14 @@ test "the map's frames are the animation's" (seed: u64, head_count: HeadCount) {
   stops = (played + [played[0]]).chunks(12).map(run => run[0])
   expect frames(colony) == stops + ending.frames(colony.timetable).chunks(12).map(run => run[0])
 }
+
+test "the map names every line and every station" {
+  colony = Colony(5, 4)
+  source = draw(colony, Atlas(colony))
+  expect source.contains("Seed 5, 4 penguins")
+  for penguin in colony.penguins { expect source.contains(">{penguin.name} line<") }
+  for name in colony.station_names {
+    escaped: Html = ">{name}</text>"
+    expect source.contains(escaped.text())
+  }
+}
