@@ -2,6 +2,7 @@
 import ./colony { Colony }
 import ./ending
 import ./film { frames_per_stop }
+import ./moves_chart
 import ./palette
 import ./sheet { Atlas, Sheet }
 import ./svg
@@ -21,6 +22,7 @@ pub fn pictures(colony: Colony) -> List<Picture> {
 
   var album = List<Picture>()
   album.push(svg_picture("map", "who slipped behind whom", transit_map.draw(colony, atlas)))
+  album.push(svg_picture("moves", "every bird's moves", moves_chart.draw(colony, atlas)))
   album.push(animation("loop", "the shuffle, animated", main_loop, atlas))
   album.push(animation("ending", "the other ending, animated", whole_story, atlas))
   album.append(clean_copies("moves", sheet.of_moves(colony), atlas))
