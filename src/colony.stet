@@ -82,9 +82,10 @@ pub fn Colony.new(seed: u64, head_count: HeadCount) -> Colony {
   cast = rng.sample(names, head_count)
   routes = rng.sample(Route.all[..max(head_count, clearest_routes)], head_count)
   excuses = cast_excuses(head_count, edit rng)
+  hats = rng.sample(Headwear.all, Headwear.all.size)
   var penguins = List<Penguin>()
   for bird in 0..head_count {
-    build = random_build(edit rng)
+    build = random_build(hats[bird % hats.size], edit rng)
     penguins.push(Penguin { name: cast[bird], route: routes[bird], excuse: excuses[bird], build })
   }
 
@@ -99,12 +100,12 @@ fn cast_excuses(head_count: HeadCount, edit rng: random.Rng) -> List<Excuse> {
   excuses
 }
 
-fn random_build(edit rng: random.Rng) -> Build {
+fn random_build(headwear: Headwear, edit rng: random.Rng) -> Build {
   Build {
     half_width: F64(rng.between(11, 16)) / 2.0,
     half_height: F64(rng.between(13, 18)) / 2.0,
     head_radius: F64(rng.between(10, 11)) / 2.0,
     beak_length: F64(rng.between(2, 4)),
-    headwear: Headwear.all[rng.below(Headwear.all.size)],
+    headwear,
   }
 }

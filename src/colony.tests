@@ -20,3 +20,7 @@ test "every stop has a name of its own" (seed: u64, head_count: HeadCount) {
   expect colony.station_names.size == colony.timetable.stops.size
   expect Set.of(colony.station_names).size == colony.timetable.stops.size
 }
+
+test "five penguins all have something different on their heads" (seed: u64) {
+  expect Set.of(Colony(seed, 5).penguins.map(penguin => penguin.build.headwear)).size == 5
+}
