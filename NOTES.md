@@ -17,3 +17,12 @@
 6. The clean sheets have no lines, and cut apart on an even grid without cutting a penguin.
 7. No two penguins share a color or an excuse, and a seed and a head count always give the same
    colony.
+
+## Other rules
+- The moonwalk, the bow and the feet are cast before any other excuse, so a colony of three or more
+  has them all.
+- The bird who takes the first turn at the edge is the one who dives in the other ending.
+- The ending's animation plays the loop's first stop, then the ending, and then starts over.
+- The output folder is made if it's missing, and pictures of the same names in it are replaced.
+- The exit code is 2 for a wrong argument. It's 1 if a picture can't be saved, and those that were
+  saved before it stay.
