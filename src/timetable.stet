@@ -146,8 +146,5 @@ proof fn stops_at_edge_so_far(timetable: Timetable, bird: Int, end: Int) {
   claim timetable.stops[..end].count(lineup => lineup[bird] == 0)
     == min(max(end - stops_per_turn * bird, 0), stops_per_turn)
 
-  if end > 0 {
-    stops_at_edge_so_far(timetable, bird, end - 1)
-    prove timetable.stops[..end] == timetable.stops[..end - 1] + [timetable.stops[end - 1]]
-  }
+  if end > 0 { stops_at_edge_so_far(timetable, bird, end - 1) }
 }
