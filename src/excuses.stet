@@ -1,7 +1,6 @@
 // How each excuse is acted: first on the spot, and then while backing away from the sea.
 //
 // The map shows an act's first pose, so that's the one that tells the story best.
-import arrays
 import ./colony { Excuse }
 import ./moves { Poses, walking }
 import ./puppet { Extra, Pose }
@@ -226,18 +225,17 @@ fn tea() -> Routine {
   }
 }
 
-fn broom() -> Routine {
-  sweeping = Pose { lean: 10, nod: 15, front_flipper: 70, back_flipper: 70 }
-  strokes = arrays.map([11, 9, 7, 9], reach => Pose {
-    ..sweeping,
-    lean: 2 * reach - 8,
-    extras: [Extra.on_ground(:broom, reach, 7)],
-  })
+fn sweeping(reach: Int, lean: Int) -> Pose {
+  held = Extra.on_ground(:broom, reach, 7)
+  Pose { lean, nod: 15, front_flipper: 70, back_flipper: 70, extras: [held] }
+}
 
+fn broom() -> Routine {
+  midway = sweeping(9, lean: 10)
   dust = Extra.on_ground(:puff, 15, 10)
   Routine {
-    act: strokes,
-    getaway: walking(Pose { ..strokes[1], extras: strokes[1].extras + [dust] }),
+    act: [sweeping(11, lean: 14), midway, sweeping(7, lean: 6), midway],
+    getaway: walking(Pose { ..midway, extras: midway.extras + [dust] }),
   }
 }
 
