@@ -1,3 +1,5 @@
+import crc { crc32 }
+
 test "no two penguins share a name, a color or an excuse" (seed: u64, head_count: HeadCount) {
   penguins = Colony(seed, head_count).penguins
   expect Set.of(penguins.map(penguin => penguin.name)).size == head_count
@@ -23,4 +25,51 @@ test "every stop has a name of its own" (seed: u64, head_count: HeadCount) {
 
 test "five penguins all have something different on their heads" (seed: u64) {
   expect Set.of(Colony(seed, 5).penguins.map(penguin => penguin.build.headwear)).size == 5
+}
+
+// Everything that a seed decides.
+fn roll_call(colony: Colony) -> Text {
+  var lines = colony.penguins.map(penguin => {
+    Build { half_width, half_height, head_radius, beak_length, headwear } = penguin.build
+    size = "{half_width} {half_height} {head_radius} {beak_length}"
+    "{penguin.name} {penguin.route} {penguin.route.color.hex(6)} {penguin.excuse} {headwear} {size}"
+  })
+
+  for stop, lineup in colony.timetable.stops { lines.push("{lineup} {colony.station_names[stop]}") }
+  lines.join("\n")
+}
+
+// People keep their seeds, so the answers in the next two tests must not be updated to match a
+// change. Even reordering a list of names, or drawing one more random number, changes every colony.
+test "seed 7 gives the three penguins that it always has" {
+  expect roll_call(Colony(7, 3)) == """
+    Sven violet 7d32d1 feet bobble_hat 6 7.5 5 2
+    Hattie red e32630 bow cap 6 8 5.5 2
+    Wilf blue 1660e0 moonwalk tuft 7.5 6.5 5 3
+    [0, 2, 1] Shepherd's Push
+    [0, 1, 2] Footing Broadway
+    [0, 1, 2] Tomorrow Park
+    [1, 0, 2] Slinkers Green
+    [2, 0, 1] Bow Road
+    [2, 0, 1] Backfriars
+    [2, 1, 0] Waterloo (Avoided)
+    [2, 1, 0] Moonwalk Crescent
+    [1, 2, 0] Upper Qualm
+    """
+}
+
+fn checksum_of_every_head_count(seed: u64) -> u32 {
+  var checksum: u32 = 0
+  for head_count in 2..=16 {
+    checksum = crc32(checksum, roll_call(Colony(seed, head_count)))
+  }
+
+  checksum
+}
+
+test checksum_of_every_head_count {
+  0               => 0xa063a880
+  42              => 0x4a0f85d3
+  0x1_0000_0000   => 0x3fb78dfe
+  u64.max_value() => 0x9dd8430d
 }

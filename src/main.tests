@@ -8,6 +8,12 @@ test "it introduces the colony" with scenarios {
     run = run_command("7 3")
     expect run.exit_code == 0
     expect run.stdout.count("moonwalks") == 1
+    expect run.stdout.lines()[..4] == [
+      "Sven, in violet, is absorbed in its feet",
+      "Hattie, in red, bows the next bird forward",
+      "Wilf, in blue, moonwalks",
+      "",
+    ]
   })
 }
 
