@@ -10,6 +10,15 @@ pub type Colony {
   pub readonly station_names: List<Text>,
 }
   claim @penguins.size == @timetable.head_count
+  claim @station_names.size == @timetable.stops.size
+  // No two penguins share a name, a color or an excuse.
+  claim every b in 0..@penguins.size {
+    every a in 0..b { can_be_told_apart(@penguins[a], @penguins[b]) }
+  }
+
+spec fn can_be_told_apart(a: Penguin, b: Penguin) -> Bool {
+  a.name != b.name and a.route.color != b.route.color and a.excuse != b.excuse
+}
 
 pub data Penguin { name: Text, route: Route, excuse: Excuse, build: Build }
 
@@ -76,15 +85,32 @@ const names: List<Text> = [
 
 // The penguins are listed in the order of their turns at the edge.
 pub fn Colony.new(seed: u64, head_count: HeadCount) -> Colony {
-  claim result.penguins.size == head_count
+  claim result.seed == seed and result.penguins.size == head_count
 
   var rng = random.new(seed)
   cast = rng.sample(names, head_count)
   routes = rng.sample(Route.all[..max(head_count, clearest_routes)], head_count)
   excuses = cast_excuses(head_count, edit rng)
   hats = rng.sample(Headwear.all, Headwear.all.size)
+  prove every b in 0..head_count {
+    every a in 0..b { cast[a] != cast[b] }
+  }
+
+  prove every b in 0..head_count {
+    every a in 0..b { routes[a] != routes[b] }
+  }
+
+  prove every b in 0..head_count {
+    every a in 0..b { routes[a].color != routes[b].color }
+  }
+
   var penguins = List<Penguin>()
   for bird in 0..head_count {
+    invariant penguins.size == bird
+    invariant every at, penguin in penguins {
+      penguin.name == cast[at] and penguin.route == routes[at] and penguin.excuse == excuses[at]
+    }
+
     build = random_build(hats[bird % hats.size], edit rng)
     penguins.push(Penguin { name: cast[bird], route: routes[bird], excuse: excuses[bird], build })
   }
@@ -94,9 +120,20 @@ pub fn Colony.new(seed: u64, head_count: HeadCount) -> Colony {
 }
 
 fn cast_excuses(head_count: HeadCount, edit rng: random.Rng) -> List<Excuse> {
+  claim result.size == head_count
+  claim every b in 0..result.size {
+    every a in 0..b { result[a] != result[b] }
+  }
+
   var excuses = rng.sample(Excuse.all[..classic_excuses], head_count)
   excuses.append(rng.sample(Excuse.all[classic_excuses..], head_count - excuses.size))
+  spec unshuffled = excuses
+  prove every b in 0..excuses.size {
+    every a in 0..b { excuses[a] != excuses[b] }
+  }
+
   rng.shuffle(edit excuses)
+  proof permutation_distinct(excuses, unshuffled, excuse => excuse)
   excuses
 }
 

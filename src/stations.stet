@@ -1,6 +1,7 @@
 // A name for each stop of the loop.
 import random
 import ./colony { Excuse }
+import ./timetable { stops_per_turn }
 
 // The stop in the middle of a bird's turn is named after its excuse.
 table landmark(excuse: Excuse) -> Str {
@@ -60,6 +61,8 @@ const names: List<Text> = [
 
 // `excuses` are in the order of the birds' turns.
 pub fn name_stops(excuses: [Excuse], edit rng: random.Rng) -> List<Text> {
+  claim result.size == stops_per_turn * excuses.size
+
   drawn = rng.sample(names, 2 * excuses.size)
   var stops = List<Text>()
   for bird, excuse in excuses {
