@@ -73,6 +73,13 @@ pub fn main_loop(timetable: Timetable) -> List<Frame> {
   claim every at in 1..result.size { is_smooth(result[at - 1], result[at]) }
   claim is_smooth(result[result.size - 1], result[0])
 
+  // Nor do the sea or the poses. The first frame takes up the beat where the last one left off.
+  claim every at in 1..result.size { plays_on(result[at - 1], result[at], at) } by {
+    frame_plays_on(timetable, (at - 1) / frames_per_stop, (at - 1) % frames_per_stop)
+  }
+
+  claim plays_on(result[result.size - 1], result[0], result.size)
+
   List.filled_by(
     timetable.stops.size * frames_per_stop,
     at => frame(timetable, at / frames_per_stop, at % frames_per_stop),
@@ -83,5 +90,56 @@ spec fn is_smooth(before: Frame, after: Frame) -> Bool {
   before.actors.size == after.actors.size and every bird in 0..before.actors.size {
     -3 <= after.actors[bird].x - before.actors[bird].x <= 3
       and after.actors[bird].y == before.actors[bird].y
+  }
+}
+
+// Whether `after` carries on from `before`, when `played` frames have been shown. The slow things
+// move on a beat of three frames.
+spec fn plays_on(before: Frame, after: Frame, played: Int) -> Bool {
+  is_beat = played % 3 == 0
+  after.waves == (before.waves + Int(is_beat)) % poses_per_move
+    and before.actors.size == after.actors.size
+    and every bird in 0..before.actors.size {
+      acts_on(before.actors[bird], after.actors[bird], is_beat)
+    }
+}
+
+// A move is played from its first pose to its last, and none is skipped or held past a beat. Only
+// waiting can be begun or broken off at any pose, and `waiting_keeps_time` covers that.
+spec fn acts_on(before: Actor, after: Actor, is_beat: Bool) -> Bool {
+  if before.move != after.move {
+    return (before.move == :wait or before.phase == poses_per_move - 1)
+      and (after.move == :wait or after.phase == 0)
+  }
+
+  may_hold = after.move is :peek | :excuse and not is_beat
+  after.move == :wait
+    or after.phase == (before.phase + 1) % poses_per_move
+    or (may_hold and after.phase == before.phase)
+}
+
+// A waiting bird goes round the same poses between any two stops, so it can't show where the seam
+// is.
+pub proof fn waiting_keeps_time(timetable: Timetable, bird: Int, a: Int, b: Int) {
+  spec frames = main_loop(timetable)
+
+  require 0 <= bird < timetable.head_count, 0 <= a < frames.size, 0 <= b < frames.size
+  require a % frames_per_stop == b % frames_per_stop
+
+  spec (one, other) = (frames[a].actors[bird], frames[b].actors[bird])
+  claim if one.move == :wait and other.move == :wait { one.phase == other.phase }
+}
+
+proof fn frame_plays_on(timetable: Timetable, stop: Int, tick: Tick) {
+  require 0 <= stop < timetable.stops.size
+
+  spec played = stop * frames_per_stop + tick + 1
+  spec next_stop = if tick == frames_per_stop - 1 { timetable.next_stop(stop) } else { stop }
+  claim plays_on(
+    frame(timetable, stop, tick),
+    frame(timetable, next_stop, (tick + 1) % frames_per_stop),
+    played,
+  ) by {
+    cases tick
   }
 }

@@ -70,3 +70,16 @@ test "the queue and the spare slot are on the ice, and the sea slot is in the se
   expect ledge.pixel(slot_x(head_count, sea_slot), ice_level + 1) == none
   expect ledge.pixel(slot_x(head_count, sea_slot), sea_level) == palette.deep_water
 }
+
+test "each phase moves the sea three pixels, from the last to the first too, and the ice stays put" {
+  (head_count, phase) = (each(2, 16), each(0..4))
+  (before, after) = (draw_ledge(head_count, phase), draw_ledge(head_count, (phase + 1) % 4))
+  expect before != after
+  for y in 0..frame_height {
+    for x in brink_x(head_count)..before.width - 3 {
+      expect after.pixel(x, y) == before.pixel(x + 3, y)
+    }
+
+    for x in 0..slot_x(head_count, 0) { expect after.pixel(x, y) == before.pixel(x, y) }
+  }
+}
