@@ -143,3 +143,75 @@ proof fn frame_plays_on(timetable: Timetable, stop: Int, tick: Tick) {
     cases tick
   }
 }
+
+pub proof fn everyone_is_at_the_edge_for_as_many_frames(timetable: Timetable, bird: Int) {
+  require 0 <= bird < timetable.head_count
+
+  spec frames = main_loop(timetable)
+
+  // It stands in the slot at the edge for two stops, and then acts its excuse once more.
+  claim frames.count(frame => stands_at(frame, bird, slot_x(timetable.head_count, 0))) == 28
+
+  // Wherever the slots are, it's the one nearest to the sea for an equal share of the loop.
+  claim frames.count(frame => is_nearest_the_sea(frame, bird)) * timetable.head_count == frames.size
+
+  spec (start, edge) = (36 * bird, slot_x(timetable.head_count, 0))
+  prove frames.size == 36 * timetable.head_count
+  prove every at in 0..frames.size {
+    stands_at(frames[at], bird, edge) == (start <= at < start + 28)
+  } by {
+    turn_at_the_edge(timetable, bird, at / frames_per_stop, at % frames_per_stop)
+  }
+
+  prove every at in 0..frames.size {
+    is_nearest_the_sea(frames[at], bird)
+      == (start - 4 <= at < start + 32 or at >= start - 4 + frames.size)
+  } by {
+    turn_at_the_edge(timetable, bird, at / frames_per_stop, at % frames_per_stop)
+  }
+
+  count_of_runs(frames, frame => stands_at(frame, bird, edge), start, start + 28, frames.size)
+  count_of_runs(
+    frames,
+    frame => is_nearest_the_sea(frame, bird),
+    max(start - 4, 0),
+    start + 32,
+    min(start - 4 + frames.size, frames.size),
+  )
+  prove frames.count(frame => is_nearest_the_sea(frame, bird)) == 36
+}
+
+spec fn stands_at(frame: Frame, bird: Int, x: Int) -> Bool {
+  0 <= bird < frame.actors.size and frame.actors[bird].x == x
+}
+
+spec fn is_nearest_the_sea(frame: Frame, bird: Int) -> Bool {
+  0 <= bird < frame.actors.size and every other in 0..frame.actors.size {
+    other == bird or frame.actors[other].x < frame.actors[bird].x
+  }
+}
+
+// A bird gets ahead of the last leader four frames before it arrives, and the next bird likewise.
+proof fn turn_at_the_edge(timetable: Timetable, bird: Int, stop: Int, tick: Tick) {
+  require 0 <= bird < timetable.head_count, 0 <= stop < timetable.stops.size
+
+  spec now = frame(timetable, stop, tick)
+  spec leader = (if tick < 8 { stop } else { timetable.next_stop(stop) }) / stops_per_turn
+  claim stands_at(now, bird, slot_x(timetable.head_count, 0))
+    == (stop / stops_per_turn == bird and (stop % stops_per_turn < 2 or tick < 4))
+  claim is_nearest_the_sea(now, bird) == (bird == leader)
+
+  prove is_nearest_the_sea(now, leader) by { cases tick }
+}
+
+// Counts the frames that pass a test, if they're those in `from..to` and those from `again` on.
+proof fn count_of_runs(frames: [Frame], passes: fn(Frame) -> Bool, from: Int, to: Int, again: Int) {
+  require 0 <= from <= to <= again
+  require every at in 0..frames.size { passes(frames[at]) == (from <= at < to or at >= again) }
+  claim frames.count(passes)
+    == min(frames.size, to) - min(frames.size, from) + max(frames.size - again, 0)
+
+  if frames.size > 0 {
+    count_of_runs(frames[..frames.size - 1], passes, from, to, again)
+  }
+}
