@@ -1,7 +1,8 @@
 // The main animation: what each bird is doing in each frame, and where.
 import ./moves { Move, Phase, poses_per_move }
 import ./stage { ice_level, slot_pitch, slot_x }
-import ./timetable { Timetable, stops_per_turn }
+import ./puppet { sprite_size }
+import ./timetable { HeadCount, Timetable, stops_per_turn }
 
 // From one stop to the next, the birds first act on the spot, and then change places.
 pub const frames_per_stop = 12
@@ -69,8 +70,23 @@ pub fn frame(timetable: Timetable, stop: Int, tick: Tick) -> Frame {
 pub fn main_loop(timetable: Timetable) -> List<Frame> {
   claim result.size == timetable.stops.size * frames_per_stop
 
+  // Each stop's first frame has every bird in its slot, and no frame has one off the ice.
+  claim every stop, lineup in timetable.stops {
+    every bird, slot in lineup {
+      stands_at(result[stop * frames_per_stop], bird, slot_x(timetable.head_count, slot))
+    }
+  }
+
+  claim every each in result {
+    each.actors.size == timetable.head_count
+      and every actor in each.actors { is_on_the_ice(actor, timetable.head_count) }
+  }
+
   // Nobody jumps from one frame to the next, or from the last frame to the first.
-  claim every at in 1..result.size { is_smooth(result[at - 1], result[at]) }
+  claim every at in 1..result.size { is_smooth(result[at - 1], result[at]) } by {
+    frame_plays_on(timetable, (at - 1) / frames_per_stop, (at - 1) % frames_per_stop)
+  }
+
   claim is_smooth(result[result.size - 1], result[0])
 
   // Nor do the sea or the poses. The first frame takes up the beat where the last one left off.
@@ -84,6 +100,11 @@ pub fn main_loop(timetable: Timetable) -> List<Frame> {
     timetable.stops.size * frames_per_stop,
     at => frame(timetable, at / frames_per_stop, at % frames_per_stop),
   )
+}
+
+// The whole of its sprite is in the picture, too.
+pub spec fn is_on_the_ice(actor: Actor, head_count: HeadCount) -> Bool {
+  sprite_size / 2 <= actor.x < stage.brink_x(head_count) and actor.y == ice_level
 }
 
 spec fn is_smooth(before: Frame, after: Frame) -> Bool {
@@ -135,13 +156,24 @@ proof fn frame_plays_on(timetable: Timetable, stop: Int, tick: Tick) {
 
   spec played = stop * frames_per_stop + tick + 1
   spec next_stop = if tick == frames_per_stop - 1 { timetable.next_stop(stop) } else { stop }
-  claim plays_on(
-    frame(timetable, stop, tick),
-    frame(timetable, next_stop, (tick + 1) % frames_per_stop),
-    played,
-  ) by {
-    cases tick
-  }
+  spec before = frame(timetable, stop, tick)
+  spec after = frame(timetable, next_stop, (tick + 1) % frames_per_stop)
+  claim is_smooth(before, after) by { cases tick }
+  claim plays_on(before, after, played) by { cases tick }
+}
+
+// A bird that's at the edge takes one look at the water, and then makes its excuse until it leaves.
+pub proof fn nobody_just_waits_at_the_edge(timetable: Timetable, bird: Int, since_arrival: Int) {
+  require 0 <= bird < timetable.head_count, 0 <= since_arrival < 36
+
+  spec move = main_loop(timetable)[36 * bird + since_arrival].actors[bird].move
+  claim move
+    == if since_arrival < 12 { :peek } else if since_arrival < 28 { :excuse } else { :getaway }
+
+  spec (stop, tick) = (3 * bird + since_arrival / 12, since_arrival % 12)
+  prove main_loop(timetable)[36 * bird + since_arrival] == frame(timetable, stop, tick)
+  prove timetable.stops[stop][bird] == 0
+  prove (timetable.stops[timetable.next_stop(stop)][bird] == 0) == (since_arrival < 24)
 }
 
 pub proof fn everyone_is_at_the_edge_for_as_many_frames(timetable: Timetable, bird: Int) {
