@@ -2,7 +2,7 @@
 import ./film { Actor, Frame, Tick, frames_on_the_spot, frames_per_stop, slow_phase }
 import ./moves { Move, Phase, poses_per_move }
 import ./stage { ice_level, sea_level, sea_slot, slot_x }
-import ./timetable { Timetable }
+import ./timetable { HeadCount, Timetable }
 
 // The ending takes over from the loop at this stop, in the middle of the diver's turn at the edge.
 pub const fork_stop = 1
@@ -93,7 +93,51 @@ pub fn frame(timetable: Timetable, stop: Stop, tick: Tick) -> Frame {
 }
 
 pub fn frames(timetable: Timetable) -> List<Frame> {
-  Stop.all.flat_map(stop => List.filled_by(frames_per_stop, tick => frame(timetable, stop, tick)))
+  claim result.size == 4 * frames_per_stop
+  claim every each in result { each.actors.size == timetable.head_count }
+
+  // Until the others move, it's the loop.
+  spec fork = film.main_loop(timetable)[fork_stop * frames_per_stop..]
+  claim every at in 0..frames_on_the_spot { result[at] == fork[at] }
+
+  // Then all but the diver go back by one slot, in step, and stay there on the ice.
+  claim every at, each in result {
+    every bird, actor in each.actors {
+      if bird != diver {
+        actor.x == fork[0].actors[bird].x - (3 * (at - 3)).clamp(0, stage.slot_pitch)
+          and film.is_on_the_ice(actor, timetable.head_count)
+      }
+    }
+  }
+
+  // The diver is left at the edge. It only goes out to sea, never by a leap, and ends up swimming.
+  claim every at in 0..=frames_per_stop {
+    result[at].actors[diver].x == slot_x(timetable.head_count, 0)
+      and result[at].actors[diver].y == ice_level
+  }
+
+  claim every at in 1..result.size {
+    0 <= result[at].actors[diver].x - result[at - 1].actors[diver].x <= 8
+  }
+
+  claim every at in 3 * frames_per_stop..result.size {
+    is_swimming(result[at].actors[diver], timetable.head_count)
+  }
+
+  // The sea keeps the loop's beat.
+  claim every at, each in result { each.waves == fork[at].waves } by {
+    prove each.waves == slow_phase(at % frames_per_stop)
+    prove fork[at].waves == slow_phase(at % frames_per_stop)
+  }
+
+  List.filled_by(
+    Stop.all.size * frames_per_stop,
+    at => frame(timetable, Stop.all[at / frames_per_stop], at % frames_per_stop),
+  )
+}
+
+spec fn is_swimming(actor: Actor, head_count: HeadCount) -> Bool {
+  actor.move == :swim and actor.x > stage.brink_x(head_count) and actor.y == sea_level
 }
 
 // In each frame before the next stop, all but the diver have gone back by the same distance.
