@@ -20,20 +20,41 @@ pub type Scene = List<Placement>
 pub type Atlas { canvases: Map<Stamp, Canvas> }
 
 pub fn Atlas.new(colony: Colony) -> Atlas {
+  claim has_true_likenesses(result.canvases, colony)
+
   var canvases = Map<Stamp, Canvas>()
   for bird, penguin in colony.penguins {
+    invariant has_true_likenesses(canvases, colony)
+
     for move in Move.all {
+      invariant has_true_likenesses(canvases, colony)
+
       for phase, pose in moves.poses(move, penguin.excuse) {
+        invariant has_true_likenesses(canvases, colony)
+
         canvases[:sprite(bird, move, phase)] = puppet.draw(penguin, pose)
       }
     }
   }
 
   for waves in 0..poses_per_move {
+    invariant has_true_likenesses(canvases, colony)
+
     canvases[:ledge(waves)] = stage.draw_ledge(colony.timetable.head_count, waves)
   }
 
   Atlas { canvases }
+}
+
+// Each bird's sprites are drawn from that penguin, acting its own excuse.
+spec fn has_true_likenesses(canvases: Map<Stamp, Canvas>, colony: Colony) -> Bool {
+  every stamp, canvas in canvases {
+    match stamp {
+      :sprite(bird, move, phase) => colony.penguins.get(bird) is some(penguin)
+        and canvas == puppet.draw(penguin, moves.poses(move, penguin.excuse)[phase])
+      :ledge(waves) => canvas == stage.draw_ledge(colony.timetable.head_count, waves)
+    }
+  }
 }
 
 pub fn Atlas.canvas(self, stamp: Stamp) -> read Canvas {

@@ -1,3 +1,4 @@
+import ./colony { Route }
 import ./ending
 
 fn cut_out(page: Canvas, left: Int, top: Int, size: Size) -> Canvas {
@@ -16,6 +17,30 @@ test "cutting the sheet of moves every 40 pixels gives back each sprite whole" {
   for row, penguin in colony.penguins {
     for column, pose in Move.all.flat_map(move => copy moves.poses(move, penguin.excuse)[..]) {
       expect cut_out(page, column * 40, row * 40, 40) == puppet.draw(penguin, pose)
+    }
+  }
+}
+
+fn routes_worn(sprite: Canvas) -> List<Route> {
+  var colors = Set<u32>()
+  for y in 0..sprite.height {
+    for x in 0..sprite.width {
+      if sprite.pixel(x, y) is some(color) { colors.add(color) }
+    }
+  }
+
+  Route.all.filter(route => colors.has(route.color))
+}
+
+test "in every pose, each of 16 birds wears its own color and nobody else's" {
+  set_time_limit(120s)
+  colony = Colony(42, 16)
+  atlas = Atlas(colony)
+  for bird, penguin in colony.penguins {
+    for move in Move.all {
+      for phase in 0..poses_per_move {
+        expect routes_worn(atlas.canvas(:sprite(bird, move, phase))) == [penguin.route]
+      }
     }
   }
 }
