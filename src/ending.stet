@@ -79,6 +79,7 @@ fn staying_dry(timetable: Timetable, stop: Stop, tick: Tick, bird: Size) -> Acto
 
 pub fn frame(timetable: Timetable, stop: Stop, tick: Tick) -> Frame {
   claim result.actors.size == timetable.head_count
+  claim film.fits(result, timetable.head_count)
 
   if stop == :fork and tick < frames_on_the_spot { return film.frame(timetable, fork_stop, tick) }
   actors = List.filled_by(timetable.head_count, bird => {

@@ -1,7 +1,7 @@
 // The main animation: what each bird is doing in each frame, and where.
 import ./moves { Move, Phase, poses_per_move }
 import ./stage { ice_level, slot_pitch, slot_x }
-import ./puppet { sprite_size }
+import ./puppet { baseline, sprite_size }
 import ./timetable { HeadCount, Timetable, stops_per_turn }
 
 // From one stop to the next, the birds first act on the spot, and then change places.
@@ -55,6 +55,7 @@ fn actor(timetable: Timetable, stop: Int, tick: Tick, bird: Size) -> Actor {
 pub fn frame(timetable: Timetable, stop: Int, tick: Tick) -> Frame {
   require 0 <= stop < timetable.stops.size
   claim result.actors.size == timetable.head_count
+  claim fits(result, timetable.head_count)
 
   // At a stop, every bird is exactly in its slot.
   claim if tick == 0 {
@@ -102,9 +103,16 @@ pub fn main_loop(timetable: Timetable) -> List<Frame> {
   )
 }
 
-// The whole of its sprite is in the picture, too.
+// The whole of every bird's sprite is in the picture.
+pub spec fn fits(frame: Frame, head_count: HeadCount) -> Bool {
+  every actor in frame.actors {
+    0 <= actor.x - sprite_size / 2 <= stage.frame_width(head_count) - sprite_size
+      and 0 <= actor.y - baseline <= stage.frame_height - sprite_size
+  }
+}
+
 pub spec fn is_on_the_ice(actor: Actor, head_count: HeadCount) -> Bool {
-  sprite_size / 2 <= actor.x < stage.brink_x(head_count) and actor.y == ice_level
+  0 < actor.x < stage.brink_x(head_count) and actor.y == ice_level
 }
 
 spec fn is_smooth(before: Frame, after: Frame) -> Bool {

@@ -103,6 +103,18 @@ pub fn of_moves(colony: Colony) -> Sheet {
 }
 
 pub fn of_frames(head_count: HeadCount, frames: [Frame], columns: Size) -> Sheet {
+  proved require every frame in frames { film.fits(frame, head_count) }
+
+  // Each cell shows its own frame, and no bird is across the side of it.
+  claim result.cells.size == frames.size
+  claim every at, scene in result.cells { shows(scene, frames[at]) }
+  claim every scene in result.cells {
+    every placement in scene[1..] {
+      0 <= placement.corner.x <= result.cell_width - sprite_size
+        and 0 <= placement.corner.y <= result.cell_height - sprite_size
+    }
+  }
+
   Sheet {
     cell_width: stage.frame_width(head_count),
     cell_height: stage.frame_height,
@@ -111,7 +123,37 @@ pub fn of_frames(head_count: HeadCount, frames: [Frame], columns: Size) -> Sheet
   }
 }
 
-pub fn scene_of(frame: Frame) -> Scene { [ledge_in(frame)] + birds_in(frame) }
+pub fn scene_of(frame: Frame) -> Scene {
+  claim shows(result, frame)
+
+  [ledge_in(frame)] + birds_in(frame)
+}
+
+// The scene is the frame's ledge, with its birds on top.
+spec fn shows(scene: [Placement], frame: Frame) -> Bool {
+  scene.size > 0
+    and scene[0] == Placement { stamp: :ledge(frame.waves), corner: Point { x: 0, y: 0 } }
+    and shows_birds(scene[1..], frame)
+}
+
+// Every bird is there, and nothing else is.
+spec fn shows_birds(scene: [Placement], frame: Frame) -> Bool {
+  (every placement in scene { is_in_its_place(placement, frame) })
+    and every bird in 0..frame.actors.size { has_bird(scene, bird) }
+}
+
+spec fn has_bird(scene: [Placement], bird: Int) -> Bool {
+  any placement in scene { placement.stamp is :sprite(shown, _, _) and shown == bird }
+}
+
+// It's a bird in the pose that the frame gives it, with its feet where the frame says.
+spec fn is_in_its_place(placement: Placement, frame: Frame) -> Bool {
+  placement.stamp is :sprite(bird, move, phase)
+    and frame.actors.get(bird) is some(actor)
+    and (move, phase) == (actor.move, actor.phase)
+    and placement.corner.x + sprite_size / 2 == actor.x
+    and placement.corner.y + baseline == actor.y
+}
 
 pub fn ledge_in(frame: Frame) -> Placement {
   Placement { stamp: :ledge(frame.waves), corner: Point { x: 0, y: 0 } }
@@ -119,9 +161,21 @@ pub fn ledge_in(frame: Frame) -> Placement {
 
 // A bird that's performing goes over its neighbors.
 pub fn birds_in(frame: Frame) -> Scene {
+  claim shows_birds(result, frame)
+
   var scene = List<Placement>()
-  for is_performing in [false, true] {
+  for pass, is_performing in [false, true] {
+    invariant every placement in scene { is_in_its_place(placement, frame) }
+    invariant every other, actor in frame.actors {
+      if pass_of(actor) < pass { has_bird(scene, other) }
+    }
+
     for bird, actor in frame.actors {
+      invariant every placement in scene { is_in_its_place(placement, frame) }
+      invariant every other, its in frame.actors {
+        if (pass_of(its), other) < (pass, bird) { has_bird(scene, other) }
+      }
+
       if (actor.move is :wait | :waddle) == is_performing { continue }
       corner = Point { x: actor.x - sprite_size / 2, y: actor.y - baseline }
       scene.push(Placement { stamp: :sprite(bird, actor.move, actor.phase), corner })
@@ -129,4 +183,8 @@ pub fn birds_in(frame: Frame) -> Scene {
   }
 
   scene
+}
+
+spec fn pass_of(actor: film.Actor) -> Int {
+  if actor.move is :wait | :waddle { 0 } else { 1 }
 }
