@@ -4,7 +4,7 @@ import ./canvas { Color, Point }
 import ./colony { Colony }
 import ./deep_sea
 import ./ending { diver, fork_stop }
-import ./film { Frame }
+import ./film { Frame, frames_per_stop }
 import ./lettering { heading_height, label, margin }
 import ./network { bend_top, row_pitch }
 import ./palette
@@ -36,7 +36,18 @@ fn branch_rows(colony: Colony) -> List<Frame> {
 }
 
 // The frames on the map: the loop's, and then the branch's.
-pub fn frames(colony: Colony) -> List<Frame> { loop_rows(colony) + branch_rows(colony) }
+pub fn frames(colony: Colony) -> List<Frame> {
+  // They're the very frames that are played, one in every 12.
+  spec played = film.main_loop(colony.timetable)
+  spec other = ending.frames(colony.timetable)
+  spec stops = colony.timetable.stops.size
+  claim result.size == stops + 1 + 4
+  claim every stop in 0..stops { result[stop] == played[stop * frames_per_stop] }
+  claim result[stops] == played[0]
+  claim every stop in 0..4 { result[stops + 1 + stop] == other[stop * frames_per_stop] }
+
+  loop_rows(colony) + branch_rows(colony)
+}
 
 pub fn draw(colony: Colony, atlas: Atlas) -> Text {
   frame_width = stage.frame_width(colony.timetable.head_count)
@@ -91,6 +102,11 @@ fn birds(column: Column) -> Html {
 
 // The corners of a bird's line through a column, on the page. It ends at its last station's tick.
 fn Column.track(self, bird: Int) -> List<Point> {
+  // It passes through that bird's feet in every row.
+  claim every row, frame in @rows {
+    result[3 * row] == Point { x: @corner.x + frame.actors[bird].x, y: @top(row) + ice_level }
+  }
+
   corners = network.track_of(bird, @rows)
   last = corners[corners.size - 1]
   whole = corners + [Point { x: last.x, y: last.y + 10 }]
