@@ -1,18 +1,7 @@
 // These tests read the finished SVG back, as someone tracing it with a finger would.
+import ./colony { Excuse }
 import ./timetable { HeadCount }
-
-fn attribute(tag: Str, name: Str) -> Str {
-  rest = tag.cut_text(" {name}='").1 else panic("{tag} has no {name}")
-  rest.cut('\'').0
-}
-
-fn number(text: Str) -> F64 { text.to_float() else panic("{text} isn't a number") }
-
-fn tags(source: Str, start: Str) -> List<Str> {
-  source.split('<').filter(tag => tag.starts_with(start))
-}
-
-data Spot { x: F64, y: F64 }
+import ./tracing { Spot, attribute, labels, marks, number, spot_of, tags }
 
 fn corners(tag: Str) -> List<Spot> {
   attribute(tag, "points").words().map(pair => {
@@ -130,5 +119,94 @@ test "the map names every line and every station" {
   for name in colony.station_names {
     escaped: Html = ">{name}</text>"
     expect source.contains(escaped.text())
+  }
+}
+
+test "the key gives each line's color the name and the excuse of the bird that it runs through" {
+  set_time_limit(120s)
+  colony = Colony(11, each(2, 4, 5, 13, 16))
+  source = draw(colony, Atlas(colony))
+  swatches = marks(source).filter(mark => mark.outline.ends_with("h16v4h-16z"))
+  expect swatches.size == colony.penguins.size
+  for penguin in colony.penguins {
+    [swatch] = swatches.filter(mark => mark.color == penguin.route.color) else {
+      panic("each line is in the key once")
+    }
+
+    beside = labels(source).filter(each => {
+      16.0 < each.x - swatch.x < 30.0 and 0.0 < each.y - swatch.y < 20.0
+    })
+
+    expect beside.map(each => each.words) == ["{penguin.name} line", penguin.excuse.description]
+
+    // It's on the page, clear of the loop's ledges and above the junction.
+    fork = spot_of(tags(source, "use href='#ledge")[1])
+    page_width = number(attribute(tags(source, "svg ")[0], "viewBox").words().list()[2])
+    expect fork.x + F64(stage.frame_width(colony.timetable.head_count)) < swatch.x
+    expect swatch.x + 130.0 < page_width and beside[1].y < fork.y + 54.0
+  }
+}
+
+// What's written level with the ledge whose corner this is, within 10 pixels of `x`.
+fn sign_at(source: Str, ledge: Spot, x: F64) -> List<Text> {
+  beside = labels(source).filter(each => {
+    (each.x - x).abs() < 10.0 and ledge.y + 27.0 < each.y <= ledge.y + 54.0
+  })
+
+  beside.map(each => each.words)
+}
+
+test "each ledge has its own station's name beside it" {
+  set_time_limit(120s)
+  head_count = each(2, 3, 16)
+  colony = Colony(5, head_count)
+  source = draw(colony, Atlas(colony))
+  ledges = tags(source, "use href='#ledge").map(tag => spot_of(tag))
+  stops = 3 * head_count
+  signs = ledges[..stops + 1].map(ledge => sign_at(source, ledge, ledge.x))
+  for stop, name in colony.station_names { expect signs[stop] == [name, "stop {stop + 1}"] }
+  expect signs[stops] == [colony.station_names[0], "and round again"]
+
+  width = F64(stage.frame_width(head_count))
+  expect ledges[stops + 1..].map(ledge => sign_at(source, ledge, ledge.x + width)) == [
+    ["On the Count of Three", "stop 2, but then..."],
+    ["Volunteer's Point", "everyone else steps back"],
+    ["Mind the Gap", "no return tickets"],
+    ["The Sea", "terminus"],
+  ]
+}
+
+test "at a station that's named after an excuse, the bird at the edge is making it" {
+  colony = Colony(each(1, 2, 3), 4)
+  source = draw(colony, Atlas(colony))
+  for (station, excuse) in [
+    ("Moonwalk Crescent", Excuse.moonwalk),
+    ("Bow Road", Excuse.bow),
+    ("Footing Broadway", Excuse.feet),
+  ] {
+    sign = labels(source).first_where(each => each.words == station) else panic("no {station}")
+    on_ledge = tags(source, "use href='#bird").filter(tag => {
+      spot = spot_of(tag)
+      sign.y - 54.0 < spot.y < sign.y and spot.x < sign.x + F64(stage.frame_width(4))
+    })
+
+    leader = on_ledge.max_by(tag => spot_of(tag).x) else panic("nobody is at {station}")
+    bird = colony.penguins.find_where(penguin => penguin.excuse == excuse) else panic("not cast")
+    expect attribute(leader, "href") == "#bird{bird}-excuse-0"
+  }
+}
+
+test "there's a tick in a bird's color under it wherever it's on the ice" {
+  colony = Colony(8, 5)
+  source = draw(colony, Atlas(colony))
+  for bird, penguin in colony.penguins {
+    feet = footprints(source, bird)
+    on_ice = if bird == 0 { feet[..feet.size - 2] } else { feet[..] }
+    own = marks(source).filter(mark => {
+      mark.color == penguin.route.color and mark.outline.ends_with("h8v3h-8z")
+    })
+
+    expect own.map(mark => mark.outline).join("")
+      == on_ice.map(foot => "M{foot.x - 2.0} {foot.y + 7.0}h8v3h-8z").join("")
   }
 }
