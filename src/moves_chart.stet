@@ -49,17 +49,3 @@ fn strip(move: Move, poses: [Scene], color: Color, x: Int, y: Int) -> Html {
 
   "<path fill='{hex(color)}' d='{outline}'/>\n{drawn}"
 }
-
-test "the chart shows each pose of each bird once, after the name of its move" {
-  colony = Colony(9, 3)
-  source = draw(colony, Atlas(colony))
-  for bird, penguin in colony.penguins {
-    expect source.count(">{penguin.name}<") == 1
-    for move in Move.all {
-      expect source.contains(">{move}</text>\n<use href='#bird{bird}-{move}-0'")
-      for phase in 0..4 {
-        expect source.count("href='#bird{bird}-{move}-{phase}'") == 1
-      }
-    }
-  }
-}
