@@ -80,6 +80,55 @@ def frames_in(path, width, height):
     return frames
 
 
+def played_frames(path):
+    """Returns the frames that an animation plays, as (waves, [(x, move, phase) for each bird])."""
+    root = xml.parse(path).getroot()
+    window = root.find(SVG + "svg")
+    strip = window.find(SVG + "g")
+    height = int(window.get("height"))
+    assert root.get("viewBox") == f"0 0 {window.get('width')} {height}", path
+
+    frames = []
+    for use in strip:
+        if ledge := re.fullmatch(r"#ledge(\d)", use.get("href")):
+            assert (use.get("x"), int(use.get("y"))) == ("0", len(frames) * height), path
+            frames.append((int(ledge[1]), {}))
+        else:
+            bird, move, phase = use.get("href").removeprefix("#bird").split("-")
+            frames[-1][1][int(bird)] = int(use.get("x")), move, int(phase)
+
+    # Each is shown once for 130 ms, and the first comes straight after the last.
+    count = len(frames)
+    timing = f"play {130 * count}ms steps({count}) infinite"
+    assert strip.get("style") == f"--travel: {-count * height}px; animation: {timing}", path
+    keyframes = "@keyframes play { to { transform: translateY(var(--travel)) } }"
+    assert root.find(SVG + "style").text == keyframes, path
+    return [(waves, [birds[bird] for bird in range(len(birds))]) for waves, birds in frames]
+
+
+def check_loop(frames):
+    """The frame before the first is the last, so the seam is held to the same rules as the rest."""
+    for at, (waves, birds) in enumerate(frames):
+        waves_before, birds_before = frames[at - 1]
+        assert waves == (waves_before + (at % 3 == 0)) % 4, f"the sea is off its beat at {at}"
+        for (x, move, phase), (x_before, move_before, phase_before) in zip(birds, birds_before):
+            assert abs(x - x_before) <= 3, f"a bird jumps at {at}"
+            if move == move_before != "wait":
+                assert (phase - phase_before) % 4 <= 1, f"a pose is skipped at {at}"
+
+    tracks = list(zip(*([x for x, _, _ in birds] for _, birds in frames)))
+    edge = max(map(max, tracks))
+    assert [track.count(edge) for track in tracks] == [28] * len(tracks)
+
+
+def check_ending(frames):
+    diver, *others = zip(*(birds for _, birds in frames))
+    steps = {tuple(x - track[0][0] for x, _, _ in track) for track in others}
+    assert len(steps) == 1, "the others aren't in step"
+    assert steps.pop()[12:] == (-27,) * 36, "the others don't step back and stay there"
+    assert diver[12][0] == diver[0][0] < diver[-1][0] and diver[-1][1] == "swim"
+
+
 def check(seed, head_count):
     folder = f"colony{head_count}"
     command = [os.environ["PROGRAM"], str(seed), str(head_count), "-o", folder]
@@ -95,6 +144,9 @@ def check(seed, head_count):
     assert frames_in(f"{folder}/loop.svg", *size) == loop
     assert frames_in(f"{folder}/ending.svg", *size) == loop[:12] + ending
     xml.parse(f"{folder}/moves.svg")
+
+    check_loop(played_frames(f"{folder}/loop.svg"))
+    check_ending(played_frames(f"{folder}/ending.svg")[12:])
 
 
 check(0, 2)
