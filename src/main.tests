@@ -1,5 +1,5 @@
 // These tests run the real main on a simulated machine.
-import server/scenarios { read_file_bytes, run_command, write_file }
+import server/scenarios { read_file, read_file_bytes, run_command, write_file }
 
 fn with_tool(scene: fn()) { scenarios.run(main, autostart: false, scene) }
 
@@ -46,5 +46,28 @@ test "a folder that can't be made is reported, and nothing is listed as saved" w
     run = run_command("7 2 -o taken")
     expect (run.exit_code, run.stdout) == (1, "")
     expect run.stderr.starts_with("penguins: \"taken")
+  })
+}
+
+test "the pictures of the seed that's given replace those in the folder" with scenarios {
+  with_tool(() => {
+    write_file("colony/notes.txt", "mine")
+    expect run_command("8 3").exit_code == 0
+    expect run_command("7 2").exit_code == 0
+    for picture in album.pictures(Colony(7, 2)) {
+      expect read_file_bytes("colony/{picture.file_name}") == picture.contents
+    }
+
+    expect read_file("colony/notes.txt") == "mine"
+  })
+}
+
+test "a picture that can't be saved is reported, and those before it stay" with scenarios {
+  with_tool(() => {
+    write_file("colony/loop.svg/inside", "loop.svg is a folder")
+    run = run_command("7 2")
+    expect (run.exit_code, run.stdout) == (1, "")
+    expect run.stderr.starts_with("penguins: \"colony/loop.svg\"")
+    expect read_file("colony/map.svg") is some(map) and map.ends_with("</svg>\n")
   })
 }
