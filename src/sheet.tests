@@ -1,3 +1,4 @@
+import crc { crc32 }
 import ./colony { Route }
 import ./ending
 
@@ -43,6 +44,14 @@ test "in every pose, each of 16 birds wears its own color and nobody else's" {
       }
     }
   }
+}
+
+// Only an eye can tell that the bird who "can't swim so soon after tea" is holding a cup. If you
+// redraw a sprite on purpose, look over moves.svg for this colony before you update the checksum.
+test "the sprites of all 16 excuses are the ones that were looked over" {
+  set_time_limit(120s)
+  colony = Colony(42, 16)
+  expect crc32(0, of_moves(colony).draw(Atlas(colony)).ppm(0xe4f2f7)) == 0x22e5925f
 }
 
 test "each frame has every bird once, and wholly inside it" (seed: u64, head_count: HeadCount) {
