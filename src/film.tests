@@ -21,3 +21,8 @@ test "birds back away by their getaway, and waddle forward" (seed: u64, head_cou
     }
   }
 }
+
+test "a waiting bird goes through all of its poses between two stops" {
+  bird = each(0..16)
+  expect Set.of(List.filled_by(frames_per_stop, tick => waiting(bird, 0, tick).phase)).size == 4
+}

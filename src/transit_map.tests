@@ -47,6 +47,10 @@ test "the lines and the interchanges match the frames" (seed: u64, head_count: H
     expect feet[bird].size == rows + 4
     for foot in feet[bird][..rows] { expect x_at(route, foot.y) == foot.x }
     expect feet[bird][rows - 1].x == feet[bird][0].x
+    for at in 1..route.size {
+      (across, down) = ((route[at].x - route[at - 1].x).abs(), route[at].y - route[at - 1].y)
+      expect down >= 0.0 and (across == 0.0 or across == down)
+    }
   }
 
   rings = tags(source, "circle class='swap'").map(tag => {
@@ -94,6 +98,8 @@ test "one branch line leaves the loop and ends in the sea" (seed: u64, head_coun
     end = branch[branch.size - 1]
     if left < end.x < right and top < end.y < bottom {
       divers += 1
+      bar = tags(source, "path stroke='#{colony.penguins[bird].route.color.hex(6)}'")
+      expect bar.map(tag => copy attribute(tag, "d")) == ["M{end.x - 10.0} {end.y}h20"]
       expect x_at(main, branch[0].y) == branch[0].x
       expect feet[1].x == feet[0].x
     } else {
