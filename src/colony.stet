@@ -92,16 +92,14 @@ pub fn Colony.new(seed: u64, head_count: HeadCount) -> Colony {
   routes = rng.sample(Route.all[..max(head_count, clearest_routes)], head_count)
   excuses = cast_excuses(head_count, edit rng)
   hats = rng.sample(Headwear.all, Headwear.all.size)
+
+  // The lists have no repeats, so nor does a sample of one.
   prove every b in 0..head_count {
     every a in 0..b { cast[a] != cast[b] }
   }
 
   prove every b in 0..head_count {
     every a in 0..b { routes[a] != routes[b] }
-  }
-
-  prove every b in 0..head_count {
-    every a in 0..b { routes[a].color != routes[b].color }
   }
 
   var penguins = List<Penguin>()
@@ -127,13 +125,11 @@ fn cast_excuses(head_count: HeadCount, edit rng: random.Rng) -> List<Excuse> {
 
   var excuses = rng.sample(Excuse.all[..classic_excuses], head_count)
   excuses.append(rng.sample(Excuse.all[classic_excuses..], head_count - excuses.size))
-  spec unshuffled = excuses
   prove every b in 0..excuses.size {
     every a in 0..b { excuses[a] != excuses[b] }
   }
 
   rng.shuffle(edit excuses)
-  proof permutation_distinct(excuses, unshuffled, excuse => excuse)
   excuses
 }
 

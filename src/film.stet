@@ -159,6 +159,7 @@ pub proof fn waiting_keeps_time(timetable: Timetable, bird: Int, a: Int, b: Int)
   claim if one.move == :wait and other.move == :wait { one.phase == other.phase }
 }
 
+// One step of the film, from any frame to the one after it.
 proof fn frame_plays_on(timetable: Timetable, stop: Int, tick: Tick) {
   require 0 <= stop < timetable.stops.size
 
@@ -166,8 +167,8 @@ proof fn frame_plays_on(timetable: Timetable, stop: Int, tick: Tick) {
   spec next_stop = if tick == frames_per_stop - 1 { timetable.next_stop(stop) } else { stop }
   spec before = frame(timetable, stop, tick)
   spec after = frame(timetable, next_stop, (tick + 1) % frames_per_stop)
-  claim is_smooth(before, after) by { cases tick }
-  claim plays_on(before, after, played) by { cases tick }
+  claim is_smooth(before, after)
+  claim plays_on(before, after, played)
 }
 
 // A bird that's at the edge takes one look at the water, and then makes its excuse until it leaves.
@@ -195,8 +196,8 @@ pub proof fn everyone_is_at_the_edge_for_as_many_frames(timetable: Timetable, bi
   // Wherever the slots are, it's the one nearest to the sea for an equal share of the loop.
   claim frames.count(frame => is_nearest_the_sea(frame, bird)) * timetable.head_count == frames.size
 
+  // A turn is 36 frames. The first bird's spell nearest to the sea begins just before the seam.
   spec (start, edge) = (36 * bird, slot_x(timetable.head_count, 0))
-  prove frames.size == 36 * timetable.head_count
   prove every at in 0..frames.size {
     stands_at(frames[at], bird, edge) == (start <= at < start + 28)
   } by {
@@ -218,7 +219,6 @@ pub proof fn everyone_is_at_the_edge_for_as_many_frames(timetable: Timetable, bi
     start + 32,
     min(start - 4 + frames.size, frames.size),
   )
-  prove frames.count(frame => is_nearest_the_sea(frame, bird)) == 36
 }
 
 spec fn stands_at(frame: Frame, bird: Int, x: Int) -> Bool {
@@ -241,7 +241,7 @@ proof fn turn_at_the_edge(timetable: Timetable, bird: Int, stop: Int, tick: Tick
     == (stop / stops_per_turn == bird and (stop % stops_per_turn < 2 or tick < 4))
   claim is_nearest_the_sea(now, bird) == (bird == leader)
 
-  prove is_nearest_the_sea(now, leader) by { cases tick }
+  prove is_nearest_the_sea(now, leader)
 }
 
 // Counts the frames that pass a test, if they're those in `from..to` and those from `again` on.

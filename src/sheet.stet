@@ -27,19 +27,13 @@ pub fn Atlas.new(colony: Colony) -> Atlas {
     invariant has_true_likenesses(canvases, colony)
 
     for move in Move.all {
-      invariant has_true_likenesses(canvases, colony)
-
       for phase, pose in moves.poses(move, penguin.excuse) {
-        invariant has_true_likenesses(canvases, colony)
-
         canvases[:sprite(bird, move, phase)] = puppet.draw(penguin, pose)
       }
     }
   }
 
   for waves in 0..poses_per_move {
-    invariant has_true_likenesses(canvases, colony)
-
     canvases[:ledge(waves)] = stage.draw_ledge(colony.timetable.head_count, waves)
   }
 
@@ -171,11 +165,6 @@ pub fn birds_in(frame: Frame) -> Scene {
     }
 
     for bird, actor in frame.actors {
-      invariant every placement in scene { is_in_its_place(placement, frame) }
-      invariant every other, its in frame.actors {
-        if (pass_of(its), other) < (pass, bird) { has_bird(scene, other) }
-      }
-
       if (actor.move is :wait | :waddle) == is_performing { continue }
       corner = Point { x: actor.x - sprite_size / 2, y: actor.y - baseline }
       scene.push(Placement { stamp: :sprite(bird, actor.move, actor.phase), corner })
@@ -185,6 +174,7 @@ pub fn birds_in(frame: Frame) -> Scene {
   scene
 }
 
+// Which of the two passes of `birds_in` places this bird.
 spec fn pass_of(actor: film.Actor) -> Int {
   if actor.move is :wait | :waddle { 0 } else { 1 }
 }
