@@ -9,6 +9,7 @@
 
 ## Rules that must always hold
 1. The loop has no seam: its last frame leads into its first as any frame leads into the next.
+   That goes for the birds' places, their poses and the sea.
 2. Every penguin spends equally long at the edge.
 3. Nobody jumps or shares a place. A penguin stays put, or swaps with the one beside it.
 4. The map matches the frames: each line runs through its own penguin in every frame, and there's an
@@ -16,11 +17,14 @@
 5. In the other ending, everyone steps back at once except one, whose line ends in the sea.
 6. The clean sheets have no lines, and cut apart on an even grid without cutting a penguin.
 7. No two penguins share a color or an excuse, and a seed and a head count always give the same
-   colony.
+   colony, in later versions too.
+8. A penguin has the same name, color and excuse in every picture, in the map's key and in what's
+   printed, and each station's name is beside its own stop.
 
 ## Other rules
 - The moonwalk, the bow and the feet are cast before any other excuse, so a colony of three or more
   has them all.
+- The station in the middle of a bird's turn at the edge is named after its excuse.
 - The bird who takes the first turn at the edge is the one who dives in the other ending.
 - The ending's animation plays the loop's first stop, then the ending, and then starts over.
 - The output folder is made if it's missing, and pictures of the same names in it are replaced.
