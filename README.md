@@ -23,8 +23,8 @@ cell size. The SVG is transparent. The PPM has `#e4f2f7` behind it, which no spr
 
 ## What's proved
 For every seed and head count:
-- **The cast.** No two penguins share a name, a color or an excuse, and each bird's sprites are drawn
-  from that penguin and its own excuse.
+- **The cast.** No two penguins share a name, a color or an excuse, and each bird's sprites are
+  drawn from that penguin and its own excuse.
 - **The shuffle.** At each stop, every bird has a place to itself. Before the next it stays put or
   swaps with the bird beside it, and the last stop leads to the first in the same way. At a stop's
   first frame each is exactly in its place. In no frame is one off the ice, or at the same spot as
@@ -32,38 +32,41 @@ For every seed and head count:
 - **The edge.** Every bird is at the edge for three stops. In the loop's frames, it stands there for
   exactly 28, and is the nearest to the sea for an equal share of them all. It peeks, makes its
   excuse and then its getaway.
-- **The seam.** From each frame to the next, and from the last to the first alike, no bird moves more
-  than three pixels, and the sea goes to its next phase on every third frame. Each move but waiting
-  runs from its first pose to its last, and none is skipped or held for more than three frames. A
-  waiting bird's poses come round at the same times between any two stops.
-- **The other ending.** Its first four frames are the loop's, and its sea keeps the loop's beat. Then
-  all but one bird step back one place, in step, and stay there on the ice. That one is left at the
-  edge, only ever moves out to sea, by at most eight pixels a frame, and ends up swimming.
-- **The map.** Its rows are the loop's and the ending's own frames, one in every 12. The track that's
-  worked out for a bird passes through its feet in every row. From the first row to the last, it runs
-  only straight down or at 45 degrees. The swaps found between two frames are just the pairs that
-  changed order.
-- **The sheets of frames.** Each cell lists its own frame's ledge and every one of its birds, in that
-  frame's poses and places, and nothing else. No bird's square is across the side of its cell.
+- **The seam.** From each frame to the next, and from the last to the first alike, no bird moves
+  more than three pixels, and the sea goes to its next phase on every third frame. Each move but
+  waiting runs from its first pose to its last, and none is skipped or held for more than three
+  frames. A waiting bird's poses come round at the same times between any two stops.
+- **The other ending.** Its first four frames are the loop's, and its sea keeps the loop's beat.
+  Then all but one bird step back one place, in step, and stay there on the ice. That one is left at
+  the edge, only ever moves out to sea, by at most eight pixels a frame, and ends up swimming.
+- **The map.** Its rows are the loop's and the ending's own frames, one in every 12. The track
+  that's worked out for a bird passes through its feet in every row. It runs only straight down or
+  at 45 degrees. The swaps found between two frames are just the pairs that changed order.
+- **The sheets of frames.** Each cell lists its own frame's ledge and every one of its birds, in
+  that frame's poses and places, and nothing else. No bird's square is across the side of its cell.
 
 The proofs stop at positions, poses and lists of what goes where. They say nothing of what a sprite
-or the ledge looks like, or of the bytes in a file. They take the places and the brink of the ice from
-src/stage.stet, rely on the claims of the `random` library, and don't rule out a panic.
+or the ledge looks like, of which frames and tracks are put in which picture, or of the bytes in a
+file. They take the places and the brink of the ice from src/stage.stet, rely on the claims of the
+`random` library, and don't rule out a panic.
 
 ## What's only tested
 - **Saved seeds.** Four seeds give the colonies that they always have, at every head count, and one
   more is written out in full. Two runs with the same seed save the same files.
-- **The drawing.** Every pose fits its cell on all 1,080 builds. In one colony of 16, each bird wears
-  its own color and no other in every pose, and the sprites match a checksum of ones that were looked
-  over. No two excuses look alike. The sea's four phases join up, and the places are on the ice.
+- **The drawing.** Every pose fits its cell on all 1,080 builds. In one colony of 16, each bird
+  wears its own color and no other in every pose, and the sprites match a checksum of ones that were
+  looked over. No two excuses look alike. The sea's four phases join up, and the places are on the
+  ice.
 - **The map's page,** which is read back. Each line has its bird's color and runs through it, each
   swap has one ring where the two lines cross, and one branch leaves the loop for the sea. The key
   gives each color its own bird, and each station's name is beside its own ledge.
 - **The chart of moves,** likewise. Each bird's poses are with its own name, excuse and color.
 - **The files,** for 2 and for 16 birds. The map, the animations and the clean sheets have the same
-  frames, pixel for pixel, and the sheets cut apart on their grids. The saved animations keep the
-  rules on the seam, the edge and the ending. Their CSS is compared as text, and no test plays it.
-- Every bird slips behind every other exactly once. It backs away by its getaway, and waddles forward.
+  frames, pixel for pixel, and the sheets cut apart on their grids. In the saved loop nothing
+  jumps and everyone has 28 frames at the edge, and in the saved ending the others move in step.
+  The animations' CSS is compared as text, and no test plays it.
+- Every bird slips behind every other exactly once. It backs away by its getaway, and waddles
+  forward.
 - The arguments, the exit codes, and what's left in the folder when a save fails.
 
 ## What's checked as it runs

@@ -34,7 +34,7 @@ fn corner(xs: [Int], row: Int, nth: Int) -> Point {
 }
 
 // A line runs straight down the page, or down at 45 degrees.
-spec fn is_neat(from: Point, to: Point) -> Bool {
+pub spec fn is_neat(from: Point, to: Point) -> Bool {
   to.y >= from.y and (to.x == from.x or (to.x - from.x).abs() == to.y - from.y)
 }
 

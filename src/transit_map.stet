@@ -107,6 +107,8 @@ fn Column.track(self, bird: Int) -> List<Point> {
     result[3 * row] == Point { x: @corner.x + frame.actors[bird].x, y: @top(row) + ice_level }
   }
 
+  claim every at in 1..result.size { network.is_neat(result[at - 1], result[at]) }
+
   corners = network.track_of(bird, @rows)
   last = corners[corners.size - 1]
   whole = corners + [Point { x: last.x, y: last.y + 10 }]
