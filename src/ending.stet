@@ -109,6 +109,9 @@ pub fn frames(timetable: Timetable) -> List<Frame> {
           and film.is_on_the_ice(actor, timetable.head_count)
       }
     }
+  } by {
+    // Without this, the search is long.
+    others_in_step(timetable, Stop.all[at / frames_per_stop], at % frames_per_stop)
   }
 
   // The diver is left at the edge. It only goes out to sea, never by a leap, and ends up swimming.
@@ -159,4 +162,14 @@ pub proof fn only_the_diver_gets_wet(timetable: Timetable, stop: Stop, tick: Tic
   spec brink = stage.brink_x(timetable.head_count)
   claim if bird != diver { 0 < actor.x < brink and actor.y == ice_level }
   claim if bird == diver and stop == :in_the_sea { actor.x > brink and actor.y == sea_level }
+}
+
+proof fn others_in_step(timetable: Timetable, stop: Stop, tick: Tick) {
+  spec gone = if stop == :fork { max(3 * (tick - 3), 0) } else { stage.slot_pitch }
+  spec start = film.frame(timetable, fork_stop, 0).actors
+  claim every bird, actor in frame(timetable, stop, tick).actors {
+    if bird != diver {
+      actor.x == start[bird].x - gone and film.is_on_the_ice(actor, timetable.head_count)
+    }
+  }
 }
