@@ -25,6 +25,14 @@ test "a head count out of range is refused" with scenarios {
   })
 }
 
+test "a seed that's too large is sent to a help that gives the largest" with scenarios {
+  with_tool(() => {
+    run = run_command("18446744073709551616 2")
+    expect (run.exit_code, run.stderr) == (2, "penguins: SEED is out of range (see --help)\n")
+    expect run_command("--help").stdout.contains("18446744073709551615")
+  })
+}
+
 test "a missing or malformed number is refused" with scenarios {
   with_tool(() => {
     expect run_command(each("", "7", "x 3", "-1 3", "7 three", "7 3 3")).exit_code == 2
