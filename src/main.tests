@@ -25,6 +25,28 @@ test "a head count out of range is refused" with scenarios {
   })
 }
 
+// Reads "from LOW to HIGH" in an operand's line of the help.
+fn range_in(help: Str, operand: Str) -> (i128, i128)? {
+  line = try help.lines().first_where(each => each.starts_with("  {operand} "))
+  (low, rest) = (try line.cut_text(" from ").1).cut_text(" to ")
+  high = (try rest).cut(';').0
+  (i128(try low.to_u64()), i128(try high.to_u64()))
+}
+
+test "each number is accepted in just the range that the help gives" with scenarios {
+  set_time_limit(120s)
+  with_tool(() => {
+    operand = each("SEED", "COUNT")
+    (low, high) = range_in(run_command("--help").stdout, operand) else {
+      panic("the help gives no range")
+    }
+
+    (value, exit_code) = each((low - 1, 2), (low, 0), (high, 0), (high + 1, 2))
+    arguments = if operand == "SEED" { "{value} 2" } else { "7 {value}" }
+    expect run_command(arguments).exit_code == exit_code
+  })
+}
+
 test "a seed that's too large is sent to a help that gives the largest" with scenarios {
   with_tool(() => {
     run = run_command("18446744073709551616 2")
