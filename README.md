@@ -7,7 +7,8 @@ draws a colony, animates its cowardly shuffle, and maps who slipped behind whom 
     tmp/main 7 6               # seed 7, six penguins, saved in colony/
     tmp/main 42 16 -o crowd    # the largest colony, saved in crowd/
 
-The head count is from 2 to 16. Open `map.svg` and `loop.svg` in a browser first.
+The seed is from 0 to 2^64 - 1, and the head count from 2 to 16. Open `map.svg` and `loop.svg` in a
+browser first.
 
 | File | What it is |
 |-|-|
@@ -67,7 +68,8 @@ file. They take the places and the brink of the ice from src/stage.stet, rely on
   The animations' CSS is compared as text, and no test plays it.
 - Every bird slips behind every other exactly once. It backs away by its getaway, and waddles
   forward.
-- The arguments, the exit codes, and what's left in the folder when a save fails.
+- The arguments and their ranges in the help, the exit codes, and what's left in the folder when a
+  save fails.
 
 ## What's checked as it runs
 The program stops with a panic, before it saves anything, if a sprite is missing, a sprite or a prop

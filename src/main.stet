@@ -9,7 +9,7 @@ import ./timetable { HeadCount }
 
 // Makes a colony of pixel penguins, none of whom wants to dive first.
 data Options {
-  seed: u64,              // any whole number from 0 up; the same one gives the same colony
+  seed: u64,              // from 0 to 18446744073709551615; the same one gives the same colony
   head_count: HeadCount,  // how many penguins, from 2 to 16
   out: cli.File?,         // the folder to save the pictures in (default: colony)
 }
