@@ -42,7 +42,8 @@ For every seed and head count:
   the edge, only ever moves out to sea, by at most eight pixels a frame, and ends up swimming.
 - **The map.** Its rows are the loop's and the ending's own frames, one in every 12. The track
   that's worked out for a bird passes through its feet in every row. It runs only straight down or
-  at 45 degrees. The swaps found between two frames are just the pairs that changed order.
+  at 45 degrees. The swaps found between two frames are just the pairs that changed order, and
+  two birds that are in the same order at one stop and the next keep it in every frame between.
 - **The sheets of frames.** Each cell lists its own frame's ledge and every one of its birds, in
   that frame's poses and places, and nothing else. No bird's square is across the side of its cell.
 

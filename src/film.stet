@@ -83,6 +83,11 @@ pub fn main_loop(timetable: Timetable) -> List<Frame> {
       and every actor in each.actors { is_on_the_ice(actor, timetable.head_count) }
   }
 
+  // No two birds are ever at the same spot, even as they pass each other.
+  claim every at in 0..result.size { has_everyone_apart(result[at]) } by {
+    birds_pass_cleanly(timetable, at / frames_per_stop, at % frames_per_stop)
+  }
+
   // Nobody jumps from one frame to the next, or from the last frame to the first.
   claim every at in 1..result.size { is_smooth(result[at - 1], result[at]) } by {
     frame_plays_on(timetable, (at - 1) / frames_per_stop, (at - 1) % frames_per_stop)
@@ -113,6 +118,12 @@ pub spec fn fits(frame: Frame, head_count: HeadCount) -> Bool {
 
 pub spec fn is_on_the_ice(actor: Actor, head_count: HeadCount) -> Bool {
   0 < actor.x < stage.brink_x(head_count) and actor.y == ice_level
+}
+
+spec fn has_everyone_apart(frame: Frame) -> Bool {
+  every b in 0..frame.actors.size {
+    every a in 0..b { frame.actors[a].x != frame.actors[b].x }
+  }
 }
 
 spec fn is_smooth(before: Frame, after: Frame) -> Bool {
@@ -169,6 +180,62 @@ proof fn frame_plays_on(timetable: Timetable, stop: Int, tick: Tick) {
   spec after = frame(timetable, next_stop, (tick + 1) % frames_per_stop)
   claim is_smooth(before, after)
   claim plays_on(before, after, played)
+}
+
+// Two birds that swap start an odd distance apart, and close it by an even one in each frame.
+proof fn birds_pass_cleanly(timetable: Timetable, stop: Int, tick: Tick) {
+  require 0 <= stop < timetable.stops.size
+  claim has_everyone_apart(frame(timetable, stop, tick))
+
+  // Without this, the search is long.
+  spec (slots, next_slots) = (timetable.stops[stop], timetable.stops[timetable.next_stop(stop)])
+  prove every bird, actor in frame(timetable, stop, tick).actors {
+    actor.x
+      == slot_x(timetable.head_count, slots[bird])
+        + if next_slots[bird] == slots[bird] {
+          0
+        } else if next_slots[bird] < slots[bird] {
+          distance_gone(tick)
+        } else {
+          -distance_gone(tick)
+        }
+  }
+}
+
+// The map shows only the stops, and misses no swap by that. A bird that's ahead of another at one
+// stop and at the next is ahead of it in every frame between them.
+pub proof fn nobody_slips_past_between_stops(timetable: Timetable, at: Int, a: Int, b: Int) {
+  spec frames = main_loop(timetable)
+
+  require 0 <= at < frames.size, 0 <= a < timetable.head_count, 0 <= b < timetable.head_count
+
+  spec last = at / frames_per_stop * frames_per_stop
+  spec next = if last + frames_per_stop == frames.size { 0 } else { last + frames_per_stop }
+  claim if is_ahead(frames[last], a, b) and is_ahead(frames[next], a, b) {
+    is_ahead(frames[at], a, b)
+  }
+
+  spec (stop, tick) = (at / frames_per_stop, at % frames_per_stop)
+  prove frames[last] == frame(timetable, stop, 0)
+  prove frames[next] == frame(timetable, timetable.next_stop(stop), 0)
+  prove frames[at] == frame(timetable, stop, tick)
+  order_holds_until_next_stop(timetable, stop, tick, a, b)
+}
+
+proof fn order_holds_until_next_stop(timetable: Timetable, stop: Int, tick: Tick, a: Int, b: Int) {
+  require 0 <= stop < timetable.stops.size
+  require 0 <= a < timetable.head_count, 0 <= b < timetable.head_count
+
+  spec (last, next) = (frame(timetable, stop, 0), frame(timetable, timetable.next_stop(stop), 0))
+  claim if is_ahead(last, a, b) and is_ahead(next, a, b) {
+    is_ahead(frame(timetable, stop, tick), a, b)
+  }
+}
+
+spec fn is_ahead(frame: Frame, a: Int, b: Int) -> Bool {
+  0 <= a < frame.actors.size
+    and 0 <= b < frame.actors.size
+    and frame.actors[b].x < frame.actors[a].x
 }
 
 // A bird that's at the edge takes one look at the water, and then makes its excuse until it leaves.
