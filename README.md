@@ -38,8 +38,10 @@ For every seed and head count:
   waiting runs from its first pose to its last, and none is skipped or held for more than three
   frames. A waiting bird's poses come round at the same times between any two stops.
 - **The other ending.** Its first four frames are the loop's, and its sea keeps the loop's beat.
-  Then all but one bird step back one place, in step, and stay there on the ice. That one is left at
-  the edge, only ever moves out to sea, by at most eight pixels a frame, and ends up swimming.
+  Then all but one bird step back one place by their getaways, in step, and stay there on the ice,
+  waiting or peeking. That one is left at the edge, only ever moves out to sea, by at most eight
+  pixels a frame, and ends up swimming. It's on the ice up to the brink, and beyond that it's diving
+  or swimming.
 - **The map.** Its rows are the loop's and the ending's own frames, one in every 12. The track
   that's worked out for a bird passes through its feet in every row. It runs only straight down or
   at 45 degrees. The swaps found between two frames are just the pairs that changed order, and

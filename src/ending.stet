@@ -114,6 +114,15 @@ pub fn frames(timetable: Timetable) -> List<Frame> {
     others_in_step(timetable, Stop.all[at / frames_per_stop], at % frames_per_stop)
   }
 
+  // They're seen to back away, and none of them acts the diver's part.
+  claim every at, each in result {
+    every bird, actor in each.actors {
+      if bird != diver and at >= 4 { acts_a_bystander(actor, is_under_way: at < 12) }
+    }
+  } by {
+    others_in_step(timetable, Stop.all[at / frames_per_stop], at % frames_per_stop)
+  }
+
   // The diver is left at the edge. It only goes out to sea, never by a leap, and ends up swimming.
   claim every at in 0..=frames_per_stop {
     result[at].actors[diver].x == slot_x(timetable.head_count, 0)
@@ -122,6 +131,12 @@ pub fn frames(timetable: Timetable) -> List<Frame> {
 
   claim every at in 1..result.size {
     0 <= result[at].actors[diver].x - result[at - 1].actors[diver].x <= 8
+  }
+
+  claim every at, each in result {
+    has_the_right_footing(each.actors[diver], timetable.head_count)
+  } by {
+    diver_keeps_its_footing(timetable, Stop.all[at / frames_per_stop], at % frames_per_stop)
   }
 
   claim every at in 3 * frames_per_stop..result.size {
@@ -138,6 +153,16 @@ pub fn frames(timetable: Timetable) -> List<Frame> {
     Stop.all.size * frames_per_stop,
     at => frame(timetable, Stop.all[at / frames_per_stop], at % frames_per_stop),
   )
+}
+
+spec fn acts_a_bystander(actor: Actor, is_under_way: Bool) -> Bool {
+  if is_under_way { actor.move == :getaway } else { actor.move is :wait | :peek }
+}
+
+// It doesn't sink through the ice or stand on the air, and only swims in the water.
+spec fn has_the_right_footing(actor: Actor, head_count: HeadCount) -> Bool {
+  if film.is_on_the_ice(actor, head_count) { return actor.move != :swim }
+  actor.x > stage.brink_x(head_count) and (actor.move == :dive or is_swimming(actor, head_count))
 }
 
 spec fn is_swimming(actor: Actor, head_count: HeadCount) -> Bool {
@@ -172,4 +197,12 @@ proof fn others_in_step(timetable: Timetable, stop: Stop, tick: Tick) {
       actor.x == start[bird].x - gone and film.is_on_the_ice(actor, timetable.head_count)
     }
   }
+
+  claim every bird, actor in frame(timetable, stop, tick).actors {
+    if bird != diver and (stop != :fork or tick >= 4) { acts_a_bystander(actor, stop == :fork) }
+  }
+}
+
+proof fn diver_keeps_its_footing(timetable: Timetable, stop: Stop, tick: Tick) {
+  claim has_the_right_footing(frame(timetable, stop, tick).actors[diver], timetable.head_count)
 }
