@@ -63,8 +63,10 @@ file. They take the places and the brink of the ice from src/stage.stet, rely on
   ice.
 - **The map's page,** which is read back. Each line has its bird's color and runs through it, each
   swap has one ring where the two lines cross, and one branch leaves the loop for the sea. The key
-  gives each color its own bird, and each station's name is beside its own ledge.
-- **The chart of moves,** likewise. Each bird's poses are with its own name, excuse and color.
+  gives each color its own bird, and each station's name is beside its own ledge. The ledges and
+  the lines are all on the page, with the lines over the ice and under the rings and the birds.
+- **The chart of moves,** likewise. Each bird's poses are on the page, with its own name, excuse and
+  color.
 - **The files,** for 2 and for 16 birds. The map, the animations and the clean sheets have the same
   frames, pixel for pixel, and the sheets cut apart on their grids. In the saved loop nothing
   jumps and everyone has 28 frames at the edge, and in the saved ending the others move in step.

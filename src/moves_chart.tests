@@ -1,4 +1,4 @@
-import ./tracing { labels, marks, spot_of, tags }
+import ./tracing { is_on_page, is_under, labels, marks, page_end, spot_of, tags }
 
 test "the chart shows each pose of each bird once, after the name of its move" {
   colony = Colony(9, 3)
@@ -37,4 +37,13 @@ test "each bird's poses stand in order on its own color, level with its own name
       expect caption.map(each => each.words) == [move.name]
     }
   }
+}
+
+test "every pose and its caption are wholly on the page, over the paper" {
+  set_time_limit(120s)
+  colony = Colony(9, each(2, 16))
+  source = draw(colony, Atlas(colony))
+  end = page_end(source)
+  for pose in tags(source, "use") { expect is_on_page(spot_of(pose), 40.0, 56.0, end) }
+  expect is_under(source, "rect", "use")
 }

@@ -40,3 +40,25 @@ pub fn marks(source: Str) -> List<Mark> {
 }
 
 fn without_sprites(source: Str) -> Str { source.cut_text("</defs>").1 else panic("no sprites") }
+
+// The page's bottom right corner.
+pub fn page_end(source: Str) -> Spot {
+  ["0", "0", x, y] = attribute(tags(source, "svg ")[0], "viewBox").words().list()[..] else {
+    panic("the page starts at 0, 0")
+  }
+
+  Spot { x: number(x), y: number(y) }
+}
+
+// Whether a box with this top left corner is wholly on the page, and clear of the heading.
+pub fn is_on_page(corner: Spot, width: F64, height: F64, end: Spot) -> Bool {
+  0.0 <= corner.x <= end.x - width and 58.0 <= corner.y <= end.y - height
+}
+
+// Whether every tag of one kind is painted before any of another, and so can't hide it.
+pub fn is_under(source: Str, lower: Str, upper: Str) -> Bool {
+  all_tags = source.split('<').list()
+  last_lower = all_tags.find_last_where(tag => tag.starts_with(lower)) else return false
+  first_upper = all_tags.find_where(tag => tag.starts_with(upper)) else return false
+  last_lower < first_upper
+}

@@ -1,7 +1,9 @@
 // These tests read the finished SVG back, as someone tracing it with a finger would.
 import ./colony { Excuse }
 import ./timetable { HeadCount }
-import ./tracing { Spot, attribute, labels, marks, number, spot_of, tags }
+import ./tracing {
+  Spot, attribute, is_on_page, is_under, labels, marks, number, page_end, spot_of, tags,
+}
 
 fn corners(tag: Str) -> List<Spot> {
   attribute(tag, "points").words().map(pair => {
@@ -147,9 +149,8 @@ test "the key gives each line's color the name and the excuse of the bird that i
 
     // It's on the page, clear of the loop's ledges and above the junction.
     fork = spot_of(tags(source, "use href='#ledge")[1])
-    page_width = number(attribute(tags(source, "svg ")[0], "viewBox").words().list()[2])
     expect fork.x + F64(stage.frame_width(colony.timetable.head_count)) < swatch.x
-    expect swatch.x + 130.0 < page_width and beside[1].y < fork.y + 54.0
+    expect swatch.x + 130.0 < page_end(source).x and beside[1].y < fork.y + 54.0
   }
 }
 
@@ -215,4 +216,32 @@ test "there's a tick in a bird's color under it wherever it's on the ice" {
     expect own.map(mark => mark.outline).join("")
       == on_ice.map(foot => "M{foot.x - 2.0} {foot.y + 7.0}h8v3h-8z").join("")
   }
+}
+
+test "every ledge, the sea and every line are wholly on the page" {
+  set_time_limit(120s)
+  head_count = each(2, 3, 16)
+  colony = Colony(4, head_count)
+  source = draw(colony, Atlas(colony))
+  (end, width) = (page_end(source), F64(stage.frame_width(head_count)))
+  for ledge in tags(source, "use href='#ledge") {
+    expect is_on_page(spot_of(ledge), width, 54.0, end)
+  }
+
+  sea = tags(source, "rect class='sea'")[0]
+  expect is_on_page(spot_of(sea), width, number(attribute(sea, "height")), end)
+  for route in tags(source, "polyline") {
+    expect corners(route).all(spot => is_on_page(spot, 0.0, 0.0, end))
+  }
+}
+
+test "nothing is painted over what has to be seen" {
+  colony = Colony(4, 3)
+  source = draw(colony, Atlas(colony))
+
+  // The paper and the sea are at the back.
+  expect is_under(source, "rect", "use href='#ledge")
+  expect is_under(source, "use href='#ledge", "polyline")
+  expect is_under(source, "polyline", "circle class='swap'")
+  expect is_under(source, "polyline", "use href='#bird")
 }

@@ -87,6 +87,7 @@ def played_frames(path):
     strip = window.find(SVG + "g")
     height = int(window.get("height"))
     assert root.get("viewBox") == f"0 0 {window.get('width')} {height}", path
+    assert root[-1] is window, f"{path} has something painted over its frames"
 
     frames = []
     for use in strip:
