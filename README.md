@@ -68,9 +68,10 @@ file. They take the places and the brink of the ice from src/stage.stet, rely on
 - **The chart of moves,** likewise. Each bird's poses are on the page, with its own name, excuse and
   color.
 - **The files,** for 2 and for 16 birds. The map, the animations and the clean sheets have the same
-  frames, pixel for pixel, and the sheets cut apart on their grids. In the saved loop nothing
-  jumps and everyone has 28 frames at the edge, and in the saved ending the others move in step.
-  The animations' CSS is compared as text, and no test plays it.
+  frames, pixel for pixel, the chart and its clean sheet have the same sprites, and the sheets cut
+  apart on their grids. In the saved loop nothing jumps and everyone has 28 frames at the edge, and
+  in the saved ending the others move in step. The animations' CSS is compared as text, and no test
+  plays it.
 - Every bird slips behind every other exactly once. It backs away by its getaway, and waddles
   forward.
 - The arguments and their ranges in the help, the exit codes, and what's left in the folder when a

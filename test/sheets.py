@@ -80,6 +80,14 @@ def frames_in(path, width, height):
     return frames
 
 
+def sprites_in(path):
+    """Paints each sprite in the chart of moves by itself."""
+    root = xml.parse(path).getroot()
+    stamps = read_stamps(root)
+    uses = root.iter(SVG + "use")
+    return [paint([use], stamps, 40, 40, int(use.get("x")), int(use.get("y"))) for use in uses]
+
+
 def played_frames(path):
     """Returns the frames that an animation plays, as (waves, [(x, move, phase) for each bird])."""
     root = xml.parse(path).getroot()
@@ -144,7 +152,7 @@ def check(seed, head_count):
     assert frames_in(f"{folder}/map.svg", *size) == stops
     assert frames_in(f"{folder}/loop.svg", *size) == loop
     assert frames_in(f"{folder}/ending.svg", *size) == loop[:12] + ending
-    xml.parse(f"{folder}/moves.svg")
+    assert sprites_in(f"{folder}/moves.svg") == moves
 
     check_loop(played_frames(f"{folder}/loop.svg"))
     check_ending(played_frames(f"{folder}/ending.svg")[12:])
