@@ -59,8 +59,8 @@ file. They take the places and the brink of the ice from src/stage.stet, rely on
   more is written out in full. Two runs with the same seed save the same files.
 - **The drawing.** Every pose fits its cell on all 1,080 builds. In one colony of 16, each bird
   wears its own color and no other in every pose, and the sprites match a checksum of ones that were
-  looked over. No two excuses look alike. The sea's four phases join up, and the places are on the
-  ice.
+  looked over. The words for each excuse are pinned too. No two excuses look alike. The sea's four
+  phases join up, and the places are on the ice.
 - **The map's page,** which is read back. Each line has its bird's color and runs through it, each
   swap has one ring where the two lines cross, and one branch leaves the loop for the sea. The key
   gives each color its own bird, and each station's name is beside its own ledge. The ledges and

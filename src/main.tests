@@ -17,6 +17,32 @@ test "it introduces the colony" with scenarios {
   })
 }
 
+// sheet.tests pins this colony's sprites, and each of these lines was checked against them by eye.
+test "each of the 16 excuses is described as it's acted" with scenarios {
+  set_time_limit(120s)
+  with_tool(() => {
+    expect run_command("42 16").stdout.lines()[..17] == [
+      "Clive, in brown, moonwalks",
+      "Kip, in mint, sleepwalks, allegedly",
+      "Sven, in pink, comes over all faint",
+      "Yuki, in claret, backs up to get the view in",
+      "Zelda, in orange, gets carried away",
+      "Vera, in cyan, really has to take this call",
+      "Ursula, in teal, is just finishing the crossword",
+      "Xavier, in gold, sneezes, with recoil",
+      "Fergus, in magenta, can't swim so soon after tea",
+      "Agnes, in violet, is absorbed in its feet",
+      "Gus, in red, says: look, a whale!",
+      "Pip, in olive, bows the next bird forward",
+      "Hattie, in green, is just tidying up",
+      "Rita, in blue, dives, but the wrong way",
+      "Wilf, in lime, thinks it looks wet out",
+      "Dot, in lilac, is only a parcel",
+      "",
+    ]
+  })
+}
+
 test "a head count out of range is refused" with scenarios {
   with_tool(() => {
     run = run_command("7 {each(-1, 0, 1, 17)}")
