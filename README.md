@@ -43,9 +43,11 @@ For every seed and head count:
   pixels a frame, and ends up swimming. It's on the ice up to the brink, and beyond that it's diving
   or swimming.
 - **The map.** Its rows are the loop's and the ending's own frames, one in every 12. The track
-  that's worked out for a bird passes through its feet in every row. It runs only straight down or
-  at 45 degrees. The swaps found between two frames are just the pairs that changed order, and
-  two birds that are in the same order at one stop and the next keep it in every frame between.
+  that's worked out for a bird passes through its place in every row, at the level of the ice.
+  That's at its feet, except for the swimmer, whose line into the sea is only tested. A track runs
+  only straight down or at 45 degrees. The swaps found between two frames are just the pairs that
+  changed order, and two birds that are in the same order at one stop and the next keep it in every
+  frame between.
 - **The sheets of frames.** Each cell lists its own frame's ledge and every one of its birds, in
   that frame's poses and places, and nothing else. No bird's square is across the side of its cell.
 

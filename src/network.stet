@@ -12,7 +12,7 @@ pub fn track(xs: [Int]) -> List<Point> {
   require xs.size > 0
   require every row in 1..xs.size { -slot_pitch <= xs[row] - xs[row - 1] <= slot_pitch }
 
-  // It passes through the bird's feet in every row.
+  // It passes through the bird's place in every row, at the level of the ice.
   claim result.size == 3 * xs.size - 2
   claim every row, x in xs {
     result[3 * row] == Point { x, y: row * row_pitch + ice_level }

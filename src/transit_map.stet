@@ -102,7 +102,7 @@ fn birds(column: Column) -> Html {
 
 // The corners of a bird's line through a column, on the page. It ends at its last station's tick.
 fn Column.track(self, bird: Int) -> List<Point> {
-  // It passes through that bird's feet in every row.
+  // It passes through that bird's place in every row, at the level of the ice. A swimmer is lower.
   claim every row, frame in @rows {
     result[3 * row] == Point { x: @corner.x + frame.actors[bird].x, y: @top(row) + ice_level }
   }
