@@ -217,8 +217,10 @@ pub proof fn nobody_slips_past_between_stops(timetable: Timetable, at: Int, a: I
 
   spec (stop, tick) = (at / frames_per_stop, at % frames_per_stop)
   prove frames[last] == frame(timetable, stop, 0)
-  prove frames[next] == frame(timetable, timetable.next_stop(stop), 0)
   prove frames[at] == frame(timetable, stop, tick)
+
+  // This goes for the last stop too, whose next is the first.
+  prove frames[next] == frame(timetable, timetable.next_stop(stop), 0)
   order_holds_until_next_stop(timetable, stop, tick, a, b)
 }
 
