@@ -1,16 +1,12 @@
 # Notes
 
 ## Open questions
-- **How large may a colony be?** SPEC.md gives no range, but it gives each penguin a bold color and
-  an excuse of its own. There are 16 of each, so a larger head count is refused, where it could have
-  repeated them. So is a head count of 1, since that penguin has nobody to slip behind.
-- **Is every frame of the animation on the map?** No. The map shows the frames at which everyone
-  stands in a place, called stops. The frames between two stops are on the clean sheets. Putting
-  them all on the map would make it 12 times as long, and show no more swaps.
-- **Should a colony be saved all or nothing?** Its 12 files are replaced one at a time. So a run
-  that fails or is killed, or two that share a folder at once, can leave one seed's map beside
-  another's animation. Running it again mends that. It could instead refuse a folder that has
-  pictures in it, or replace them all together.
+- **Is a tab a space?** Spaces around a field of the cast file are ignored, and a name can't have a
+  control character. A tab around a field is taken as a space, and one inside a name is refused.
+  Other kinds of space, such as a no-break space, are part of the name.
+- **Does `--print-cast` say who dives?** No. With `--diver` it still refuses a name that isn't in
+  the cast, but it prints only the cast, since `Hattie dives from stop 5` would be read back as a
+  bird.
 
 ## Rules that must always hold
 1. The loop has no seam: its last frame leads into its first as any frame leads into the next.
@@ -19,19 +15,35 @@
 3. Nobody jumps or shares a place. A penguin stays put, or swaps with the one beside it.
 4. The map matches the frames: each line runs through its own penguin in every frame, and there's an
    interchange at every swap and nowhere else.
-5. In the other ending, everyone steps back at once except one, whose line ends in the sea.
+5. In the other ending, everyone steps back at once except the diver, whose line ends in the sea.
+   It forks at the middle stop of the diver's turn, in the map, the animation and the clean sheets
+   alike, and the whole branch is on the page.
 6. The clean sheets have no lines, and cut apart on an even grid without cutting a penguin.
-7. No two penguins share a color or an excuse, and a seed and a head count always give the same
-   colony, in later versions too.
+7. No two penguins share a name, a color or an excuse. In a name, A to Z match a to z.
 8. A penguin has the same name, color and excuse in every picture, in the map's key and in what's
-   printed, and each station's name is beside its own stop.
+   printed, and each station's name is beside its own stop. A name appears as it was written, and
+   never runs into a sprite or another label, or off the page.
+9. A seed and a head count always give the same plain colony, in later versions too. A run without
+   `--cast`, `--diver` or `--print-cast` prints and saves the same bytes as before there were any.
+10. Whatever the cast file gives is obeyed. A printed cast, fed back with the same seed, head count
+    and diver, saves the same files.
+11. No cast or diver moves anyone in the loop, or changes a body.
+12. A refusal exits with 2, prints only to standard error, and makes no folder.
 
 ## Other rules
-- The moonwalk, the bow and the feet are cast before any other excuse, so a colony of three or more
-  has them all.
-- The station in the middle of a bird's turn at the edge is named after its excuse.
-- The bird who takes the first turn at the edge is the one who dives in the other ending.
-- The ending's animation plays the loop's first stop, then the ending, and then starts over.
+- A colony has 2 to 16 birds, the map shows only the stops, and the files are replaced one at a
+  time. The owner has settled all three.
+- In a plain colony, the moonwalk, the bow and the feet are cast before any other excuse, so one of
+  three or more has them all. A cast file can leave them out.
+- The station in the middle of a bird's turn at the edge is named after its final excuse. The others
+  keep the names that the seed gives them.
+- The ending's animation plays the stop before the fork, then the ending, and then starts over.
+- A line of the cast file that has only commas isn't blank. It's a bird whose fields are all open.
+- The control characters are U+0000 to U+001F and U+007F to U+009F. A carriage return is one of
+  them, unless it's part of a Windows line end.
+- If the first bird's name begins with U+FEFF, the printed cast has a byte-order mark before it, so
+  that the name is read back whole.
+- XML can't hold U+FFFE or U+FFFF, so in a name on a poster each is shown as U+FFFD.
 - The output folder is made if it's missing, and pictures of the same names in it are replaced. If
   one of those names is a symbolic link, it's left alone and the save fails.
 - The exit code is 2 for a wrong argument. It's 1 if a picture can't be saved, and those that were
