@@ -14,8 +14,9 @@ pub fn pictures(colony: Colony) -> List<Picture> {
   atlas = Atlas(colony)
   head_count = colony.timetable.head_count
   loop_frames = film.main_loop(colony.timetable)
-  ending_frames = ending.frames(colony.timetable)
-  lead_in = loop_frames[..ending.fork_stop * frames_per_stop]
+  ending_frames = ending.frames(colony.timetable, colony.diver)
+  fork = ending.fork_stop(colony.diver) * frames_per_stop
+  lead_in = loop_frames[fork - frames_per_stop..fork]
   main_loop = sheet.of_frames(head_count, loop_frames, frames_per_stop)
   other_ending = sheet.of_frames(head_count, ending_frames, frames_per_stop)
   whole_story = sheet.of_frames(head_count, lead_in + ending_frames, frames_per_stop)

@@ -8,7 +8,9 @@ pub type Colony {
   pub readonly penguins: List<Penguin>,
   pub readonly timetable: Timetable,
   pub readonly station_names: List<Text>,
+  pub readonly diver: Size = 0,  // the bird who gets wet in the other ending
 }
+  claim @diver < @penguins.size
   claim @penguins.size == @timetable.head_count
   claim @station_names.size == @timetable.stops.size
   // No two penguins share a name, a color or an excuse.
@@ -85,7 +87,7 @@ const names: List<Text> = [
 
 // The penguins are listed in the order of their turns at the edge.
 pub fn Colony.new(seed: u64, head_count: HeadCount) -> Colony {
-  claim result.seed == seed and result.penguins.size == head_count
+  claim result.seed == seed and result.penguins.size == head_count and result.diver == 0
 
   var rng = random.new(seed)
   cast = rng.sample(names, head_count)
@@ -115,6 +117,22 @@ pub fn Colony.new(seed: u64, head_count: HeadCount) -> Colony {
 
   timetable = Timetable.shuffled(head_count, edit rng)
   Colony { seed, penguins, timetable, station_names: stations.name_stops(excuses, edit rng) }
+}
+
+// Returns none if nobody has that name.
+pub fn Colony.with_diver(self, name: [u8]) -> Colony? {
+  claim (result is none) == every penguin in @penguins { not is_called(penguin, name) }
+  claim if result is some(chosen) {
+    is_called(chosen.penguins[chosen.diver], name)
+      and identical(chosen, Colony { ..self, diver: chosen.diver })
+  }
+
+  diver = try @penguins.find_where(penguin => penguin.name.equals_no_case_ascii(name))
+  Colony { ..self, diver }
+}
+
+spec fn is_called(penguin: Penguin, name: [u8]) -> Bool {
+  penguin.name.bytes.equals_no_case_ascii(name)
 }
 
 fn cast_excuses(head_count: HeadCount, edit rng: random.Rng) -> List<Excuse> {

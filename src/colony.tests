@@ -73,3 +73,11 @@ test checksum_of_every_head_count {
   0x1_0000_0000   => 0x3fb78dfe
   u64.max_value() => 0x9dd8430d
 }
+
+test "the diver is the first bird, or the one that's named, in capitals or not" {
+  colony = Colony(7, 3)
+  expect colony.diver == 0
+  expect ["Sven", "hATTIE", "wilf", "Wil", "Wilf ", "", "Dot"].map(
+    name => colony.with_diver(name)?.diver
+  ) == [0, 1, 2, none, none, none, none]
+}

@@ -2,11 +2,10 @@
 import ./film { Actor, Frame, Tick, frames_on_the_spot, frames_per_stop, slow_phase }
 import ./moves { Move, Phase, poses_per_move }
 import ./stage { ice_level, sea_level, sea_slot, slot_x }
-import ./timetable { HeadCount, Timetable }
+import ./timetable { HeadCount, Timetable, stops_per_turn }
 
 // The ending takes over from the loop at this stop, in the middle of the diver's turn at the edge.
-pub const fork_stop = 1
-pub const diver = 0
+pub fn fork_stop(diver: Size) -> Int { stops_per_turn * diver + 1 }
 
 // The ending's stops. The first is the same frame as the loop's `fork_stop`.
 pub table Stop | station: Str {
@@ -64,8 +63,8 @@ fn diving(timetable: Timetable, stop: Stop, tick: Tick) -> Actor {
   }
 }
 
-fn staying_dry(timetable: Timetable, stop: Stop, tick: Tick, bird: Size) -> Actor {
-  slot = timetable.stops[fork_stop][bird]
+fn staying_dry(timetable: Timetable, diver: Size, stop: Stop, tick: Tick, bird: Size) -> Actor {
+  slot = timetable.stops[fork_stop(diver)][bird]
   safe_x = slot_x(timetable.head_count, slot + 1)
   match stop {
     :fork => {
@@ -77,28 +76,35 @@ fn staying_dry(timetable: Timetable, stop: Stop, tick: Tick, bird: Size) -> Acto
   }
 }
 
-pub fn frame(timetable: Timetable, stop: Stop, tick: Tick) -> Frame {
+pub fn frame(timetable: Timetable, diver: Size, stop: Stop, tick: Tick) -> Frame {
+  require diver < timetable.head_count
   claim result.actors.size == timetable.head_count
   claim film.fits(result, timetable.head_count)
 
-  if stop == :fork and tick < frames_on_the_spot { return film.frame(timetable, fork_stop, tick) }
+  if stop == :fork and tick < frames_on_the_spot {
+    return film.frame(timetable, fork_stop(diver), tick)
+  }
+
   actors = List.filled_by(timetable.head_count, bird => {
     if bird == diver {
       diving(timetable, stop, tick)
     } else {
-      staying_dry(timetable, stop, tick, bird)
+      staying_dry(timetable, diver, stop, tick, bird)
     }
   })
 
   Frame { actors, waves: slow_phase(tick) }
 }
 
-pub fn frames(timetable: Timetable) -> List<Frame> {
+pub fn frames(timetable: Timetable, diver: Size) -> List<Frame> {
+  require diver < timetable.head_count
   claim result.size == 4 * frames_per_stop
   claim every each in result { each.actors.size == timetable.head_count }
 
-  // Until the others move, it's the loop.
-  spec fork = film.main_loop(timetable)[fork_stop * frames_per_stop..]
+  // Until the others move, it's the loop, from the second of the diver's three stops at the edge.
+  spec played = film.main_loop(timetable)
+  spec start = (3 * diver + 1) * frames_per_stop
+  spec fork = played[start..]
   claim every at in 0..frames_on_the_spot { result[at] == fork[at] }
 
   // Then all but the diver go back by one slot, in step, and stay there on the ice.
@@ -111,7 +117,7 @@ pub fn frames(timetable: Timetable) -> List<Frame> {
     }
   } by {
     // Without this, the search is long.
-    others_in_step(timetable, Stop.all[at / frames_per_stop], at % frames_per_stop)
+    others_in_step(timetable, diver, Stop.all[at / frames_per_stop], at % frames_per_stop)
   }
 
   // They're seen to back away, and none of them acts the diver's part.
@@ -120,7 +126,7 @@ pub fn frames(timetable: Timetable) -> List<Frame> {
       if bird != diver and at >= 4 { acts_a_bystander(actor, is_under_way: at < 12) }
     }
   } by {
-    others_in_step(timetable, Stop.all[at / frames_per_stop], at % frames_per_stop)
+    others_in_step(timetable, diver, Stop.all[at / frames_per_stop], at % frames_per_stop)
   }
 
   // The diver is left at the edge. It only goes out to sea, never by a leap, and ends up swimming.
@@ -136,22 +142,25 @@ pub fn frames(timetable: Timetable) -> List<Frame> {
   claim every at, each in result {
     has_the_right_footing(each.actors[diver], timetable.head_count)
   } by {
-    diver_keeps_its_footing(timetable, Stop.all[at / frames_per_stop], at % frames_per_stop)
+    diver_keeps_its_footing(timetable, diver, Stop.all[at / frames_per_stop], at % frames_per_stop)
   }
 
   claim every at in 3 * frames_per_stop..result.size {
     is_swimming(result[at].actors[diver], timetable.head_count)
   }
 
-  // The sea keeps the loop's beat.
-  claim every at, each in result { each.waves == fork[at].waves } by {
+  // The sea keeps the loop's beat, even where the last bird's ending runs on past the seam.
+  claim every at, each in result {
+    each.waves == played[if at < fork.size { start + at } else { at - fork.size }].waves
+  } by {
     prove each.waves == slow_phase(at % frames_per_stop)
-    prove fork[at].waves == slow_phase(at % frames_per_stop)
+    prove played[if at < fork.size { start + at } else { at - fork.size }].waves
+      == slow_phase(at % frames_per_stop)
   }
 
   List.filled_by(
     Stop.all.size * frames_per_stop,
-    at => frame(timetable, Stop.all[at / frames_per_stop], at % frames_per_stop),
+    at => frame(timetable, diver, Stop.all[at / frames_per_stop], at % frames_per_stop),
   )
 }
 
@@ -170,39 +179,56 @@ spec fn is_swimming(actor: Actor, head_count: HeadCount) -> Bool {
 }
 
 // In each frame before the next stop, all but the diver have gone back by the same distance.
-pub proof fn everyone_else_steps_back_at_once(timetable: Timetable, tick: Tick, bird: Int) {
-  require 0 <= bird < timetable.head_count
+pub proof fn everyone_else_steps_back_at_once(
+  timetable: Timetable,
+  diver: Size,
+  tick: Tick,
+  bird: Int,
+) {
+  require diver < timetable.head_count, 0 <= bird < timetable.head_count
 
-  spec start = film.frame(timetable, fork_stop, 0).actors[bird].x
-  claim frame(timetable, :fork, tick).actors[bird].x
+  spec start = film.frame(timetable, fork_stop(diver), 0).actors[bird].x
+  claim frame(timetable, diver, :fork, tick).actors[bird].x
     == start - if bird == diver or tick < 4 { 0 } else { 3 * (tick - 3) }
-  claim frame(timetable, :left_behind, 0).actors[bird].x
+  claim frame(timetable, diver, :left_behind, 0).actors[bird].x
     == start - if bird == diver { 0 } else { stage.slot_pitch }
 }
 
-pub proof fn only_the_diver_gets_wet(timetable: Timetable, stop: Stop, tick: Tick, bird: Int) {
-  require 0 <= bird < timetable.head_count
+pub proof fn only_the_diver_gets_wet(
+  timetable: Timetable,
+  diver: Size,
+  stop: Stop,
+  tick: Tick,
+  bird: Int,
+) {
+  require diver < timetable.head_count, 0 <= bird < timetable.head_count
 
-  spec actor = frame(timetable, stop, tick).actors[bird]
+  spec actor = frame(timetable, diver, stop, tick).actors[bird]
   spec brink = stage.brink_x(timetable.head_count)
   claim if bird != diver { 0 < actor.x < brink and actor.y == ice_level }
   claim if bird == diver and stop == :in_the_sea { actor.x > brink and actor.y == sea_level }
 }
 
-proof fn others_in_step(timetable: Timetable, stop: Stop, tick: Tick) {
+proof fn others_in_step(timetable: Timetable, diver: Size, stop: Stop, tick: Tick) {
+  require diver < timetable.head_count
+
   spec gone = if stop == :fork { max(3 * (tick - 3), 0) } else { stage.slot_pitch }
-  spec start = film.frame(timetable, fork_stop, 0).actors
-  claim every bird, actor in frame(timetable, stop, tick).actors {
+  spec start = film.frame(timetable, fork_stop(diver), 0).actors
+  claim every bird, actor in frame(timetable, diver, stop, tick).actors {
     if bird != diver {
       actor.x == start[bird].x - gone and film.is_on_the_ice(actor, timetable.head_count)
     }
   }
 
-  claim every bird, actor in frame(timetable, stop, tick).actors {
+  claim every bird, actor in frame(timetable, diver, stop, tick).actors {
     if bird != diver and (stop != :fork or tick >= 4) { acts_a_bystander(actor, stop == :fork) }
   }
 }
 
-proof fn diver_keeps_its_footing(timetable: Timetable, stop: Stop, tick: Tick) {
-  claim has_the_right_footing(frame(timetable, stop, tick).actors[diver], timetable.head_count)
+proof fn diver_keeps_its_footing(timetable: Timetable, diver: Size, stop: Stop, tick: Tick) {
+  require diver < timetable.head_count
+  claim has_the_right_footing(
+    frame(timetable, diver, stop, tick).actors[diver],
+    timetable.head_count,
+  )
 }

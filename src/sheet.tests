@@ -56,8 +56,9 @@ test "the sprites of all 16 excuses are the ones that were looked over" {
 
 test "each frame has every bird once, and wholly inside it" (seed: u64, head_count: HeadCount) {
   timetable = Colony(seed, head_count).timetable
-  grid = of_frames(head_count, film.main_loop(timetable) + ending.frames(timetable), 12)
-  expect grid.rows() == 3 * head_count + 4
+  endings = List.filled_by(head_count, diver => ending.frames(timetable, diver))
+  grid = of_frames(head_count, film.main_loop(timetable) + endings.flat_map(frames => frames), 12)
+  expect grid.rows() == 3 * head_count + 4 * head_count
   for scene in grid.cells {
     var birds = List<Int>()
     for placement in scene {

@@ -3,7 +3,7 @@ import markup
 import ./canvas { Color, Point }
 import ./colony { Colony }
 import ./deep_sea
-import ./ending { diver, fork_stop }
+import ./ending { fork_stop }
 import ./film { Frame, frames_per_stop }
 import ./lettering { heading_height, label, margin }
 import ./network { bend_top, row_pitch }
@@ -17,6 +17,9 @@ const line_width = 4
 
 // How far the branch line runs on below its last frame.
 const terminus_depth = 30
+
+// The sea goes down at least this far, even if the branch then ends below the loop.
+const least_sea_depth = row_pitch
 
 // Frames, one below another. The corner is the first one's top left.
 data Column { rows: List<Frame>, corner: Point }
@@ -32,14 +35,14 @@ fn loop_rows(colony: Colony) -> List<Frame> {
 }
 
 fn branch_rows(colony: Colony) -> List<Frame> {
-  ending.Stop.all.map(stop => ending.frame(colony.timetable, stop, 0))
+  ending.Stop.all.map(stop => ending.frame(colony.timetable, colony.diver, stop, 0))
 }
 
 // The frames on the map: the loop's, and then the branch's.
 pub fn frames(colony: Colony) -> List<Frame> {
   // They're the very frames that are played, one in every 12.
   spec played = film.main_loop(colony.timetable)
-  spec other = ending.frames(colony.timetable)
+  spec other = ending.frames(colony.timetable, colony.diver)
   spec stops = colony.timetable.stops.size
   claim result.size == stops + 1 + 4
   claim every stop in 0..stops { result[stop] == played[stop * frames_per_stop] }
@@ -51,6 +54,7 @@ pub fn frames(colony: Colony) -> List<Frame> {
 
 pub fn draw(colony: Colony, atlas: Atlas) -> Text {
   frame_width = stage.frame_width(colony.timetable.head_count)
+  fork = fork_stop(colony.diver)
   main = Column {
     rows: loop_rows(colony),
     corner: Point { x: margin + names_width, y: heading_height + margin },
@@ -58,15 +62,16 @@ pub fn draw(colony: Colony, atlas: Atlas) -> Text {
 
   branch = Column {
     rows: branch_rows(colony),
-    corner: Point { x: main.corner.x + frame_width + margin, y: main.top(fork_stop + 1) },
+    corner: Point { x: main.corner.x + frame_width + margin, y: main.top(fork + 1) },
   }
 
   width = branch.corner.x + frame_width + names_width + margin
-  height = main.bottom() + margin
+  sea_bed = max(main.bottom(), branch.bottom() + least_sea_depth)
+  height = sea_bed + margin
 
   var body = svg.definitions(frames(colony).map(frame => sheet.scene_of(frame)), atlas)
   sea_corner = Point { x: branch.corner.x, y: branch.bottom() }
-  body.add(deep_sea.draw(colony.seed, sea_corner, frame_width, main.bottom() - branch.bottom()))
+  body.add(deep_sea.draw(colony.seed, sea_corner, frame_width, sea_bed - branch.bottom()))
   for column in [main, branch] { body.add(ledges(column)) }
   body.add(branch_lines(colony, main, branch))
   body.add(loop_lines(colony, main))
@@ -77,7 +82,7 @@ pub fn draw(colony: Colony, atlas: Atlas) -> Text {
   }
 
   body.add(loop_names(colony, main))
-  body.add(branch_names(branch, frame_width))
+  body.add(branch_names(branch, fork, frame_width))
   body.add(key(colony, Point { x: branch.corner.x, y: main.corner.y }))
   lettering.poster(colony, "A map of who slipped behind whom", width, height, body)
 }
@@ -123,6 +128,7 @@ fn loop_lines(colony: Colony, main: Column) -> Html {
 
 // The diver's line forks off the loop and runs on into the sea. The rest begin and end on the ice.
 fn branch_lines(colony: Colony, main: Column, branch: Column) -> Html {
+  (diver, fork) = (colony.diver, fork_stop(colony.diver))
   var drawn = List<Html>()
   for bird, penguin in colony.penguins {
     if bird != diver {
@@ -131,8 +137,8 @@ fn branch_lines(colony: Colony, main: Column, branch: Column) -> Html {
   }
 
   track = branch.track(diver)
-  from_x = main.corner.x + main.rows[fork_stop].actors[diver].x
-  (to_x, fork_y, bend) = (track[0].x, main.top(fork_stop) + bend_top, slot_pitch / 2)
+  from_x = main.corner.x + main.rows[fork].actors[diver].x
+  (to_x, fork_y, bend) = (track[0].x, main.top(fork) + bend_top, slot_pitch / 2)
   junction = [
     Point { x: from_x, y: fork_y },
     Point { x: from_x + bend, y: fork_y + bend },
@@ -216,13 +222,13 @@ fn loop_names(colony: Colony, column: Column) -> Html {
   Html.join(drawn)
 }
 
-fn branch_names(branch: Column, frame_width: Int) -> Html {
+fn branch_names(branch: Column, fork: Int, frame_width: Int) -> Html {
   var drawn = List<Html>()
   for row, stop in ending.Stop.all {
     (x, y) = (branch.corner.x + frame_width + 6, branch.top(row) + ice_level + 2)
     drawn.push(label(stop.station, x, y, :name))
     note = match stop {
-      :fork => "stop {fork_stop + 1}, but then..."
+      :fork => "stop {fork + 1}, but then..."
       :left_behind => "everyone else steps back"
       :in_the_air => "no return tickets"
       :in_the_sea => "terminus"

@@ -80,9 +80,18 @@ test "the lines and the interchanges match the frames" (seed: u64, head_count: H
   expect swap_count == head_count * (head_count - 1)
 }
 
-test "one branch line leaves the loop and ends in the sea" (seed: u64, head_count: HeadCount) {
+fn with_diver(colony: Colony, bird: Int) -> Colony {
+  colony.with_diver(colony.penguins[bird].name) else panic("a bird answers to its own name")
+}
+
+test "one branch line leaves the loop and ends in the sea" (
+  seed: u64,
+  head_count: HeadCount,
+  pick: u8,
+) {
   set_time_limit(120s)
-  colony = Colony(seed, head_count)
+  diver = Int(pick) % head_count
+  colony = with_diver(Colony(seed, head_count), diver)
   source = draw(colony, Atlas(colony))
   sea = tags(source, "rect class='sea'")[0]
   (left, top) = (number(attribute(sea, "x")), number(attribute(sea, "y")))
@@ -100,10 +109,15 @@ test "one branch line leaves the loop and ends in the sea" (seed: u64, head_coun
     end = branch[branch.size - 1]
     if left < end.x < right and top < end.y < bottom {
       divers += 1
+      expect bird == diver
       bar = tags(source, "path stroke='#{colony.penguins[bird].route.color.hex(6)}'")
       expect bar.map(tag => copy attribute(tag, "d")) == ["M{end.x - 10.0} {end.y}h20"]
       expect x_at(main, branch[0].y) == branch[0].x
       expect feet[1].x == feet[0].x
+
+      // It leaves just below the middle stop of the diver's turn.
+      on_loop = footprints(source, bird)
+      expect on_loop[3 * diver + 1].y < branch[0].y < on_loop[3 * diver + 2].y
     } else {
       expect feet[1].x == feet[0].x - 27.0
     }
@@ -112,11 +126,12 @@ test "one branch line leaves the loop and ends in the sea" (seed: u64, head_coun
   expect divers == 1
 }
 
-test "the map's frames are the animation's" (seed: u64, head_count: HeadCount) {
-  colony = Colony(seed, head_count)
+test "the map's frames are the animation's" (seed: u64, head_count: HeadCount, pick: u8) {
+  colony = with_diver(Colony(seed, head_count), Int(pick) % head_count)
   played = film.main_loop(colony.timetable)
   stops = (played + [played[0]]).chunks(12).map(run => run[0])
-  expect frames(colony) == stops + ending.frames(colony.timetable).chunks(12).map(run => run[0])
+  other = ending.frames(colony.timetable, colony.diver)
+  expect frames(colony) == stops + other.chunks(12).map(run => run[0])
 }
 
 test "the map names every line and every station" {
@@ -165,8 +180,8 @@ fn sign_at(source: Str, ledge: Spot, x: F64) -> List<Text> {
 
 test "each ledge has its own station's name beside it" {
   set_time_limit(120s)
-  head_count = each(2, 3, 16)
-  colony = Colony(5, head_count)
+  (head_count, diver, fork) = each((2, 0, 2), (3, 0, 2), (16, 0, 2), (3, 1, 5), (16, 15, 47))
+  colony = with_diver(Colony(5, head_count), diver)
   source = draw(colony, Atlas(colony))
   ledges = tags(source, "use href='#ledge").map(tag => spot_of(tag))
   stops = 3 * head_count
@@ -176,7 +191,7 @@ test "each ledge has its own station's name beside it" {
 
   width = F64(stage.frame_width(head_count))
   expect ledges[stops + 1..].map(ledge => sign_at(source, ledge, ledge.x + width)) == [
-    ["On the Count of Three", "stop 2, but then..."],
+    ["On the Count of Three", "stop {fork}, but then..."],
     ["Volunteer's Point", "everyone else steps back"],
     ["Mind the Gap", "no return tickets"],
     ["The Sea", "terminus"],
@@ -204,11 +219,12 @@ test "at a station that's named after an excuse, the bird at the edge is making 
 }
 
 test "there's a tick in a bird's color under it wherever it's on the ice" {
-  colony = Colony(8, 5)
+  diver = each(0, 3)
+  colony = with_diver(Colony(8, 5), diver)
   source = draw(colony, Atlas(colony))
   for bird, penguin in colony.penguins {
     feet = footprints(source, bird)
-    on_ice = if bird == 0 { feet[..feet.size - 2] } else { feet[..] }
+    on_ice = if bird == diver { feet[..feet.size - 2] } else { feet[..] }
     own = marks(source).filter(mark => {
       mark.color == penguin.route.color and mark.outline.ends_with("h8v3h-8z")
     })
@@ -220,8 +236,8 @@ test "there's a tick in a bird's color under it wherever it's on the ice" {
 
 test "every ledge, the sea and every line are wholly on the page" {
   set_time_limit(120s)
-  head_count = each(2, 3, 16)
-  colony = Colony(4, head_count)
+  (head_count, diver) = each((2, 0), (3, 0), (16, 0), (2, 1), (3, 1), (16, 15))
+  colony = with_diver(Colony(4, head_count), diver)
   source = draw(colony, Atlas(colony))
   (end, width) = (page_end(source), F64(stage.frame_width(head_count)))
   for ledge in tags(source, "use href='#ledge") {
@@ -233,6 +249,13 @@ test "every ledge, the sea and every line are wholly on the page" {
   for route in tags(source, "polyline") {
     expect corners(route).all(spot => is_on_page(spot, 0.0, 0.0, end))
   }
+
+  // The terminus is 24 pixels by 8, with water all round it.
+  terminus = lines_of(source, colony, diver)[0].last() else panic("the branch has an end")
+  expect spot_of(sea).x + 12.0 < terminus.x < spot_of(sea).x + width - 12.0
+  expect spot_of(sea).y + 20.0
+    < terminus.y
+    < spot_of(sea).y + number(attribute(sea, "height")) - 20.0
 }
 
 test "nothing is painted over what has to be seen" {
