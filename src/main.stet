@@ -1,10 +1,12 @@
-// penguins SEED COUNT [-o FOLDER]
+// penguins SEED COUNT [-o FOLDER] [--diver NAME]
 //
 // Saves a colony's pictures, and prints who's in it and what was saved.
 import cli
 import io
+import system
 import ./album { Picture }
 import ./colony { Colony }
+import ./ending
 import ./timetable { HeadCount }
 
 // Makes a colony of pixel penguins, none of whom wants to dive first.
@@ -12,10 +14,19 @@ data Options {
   seed: u64,              // from 0 to 18446744073709551615; the same one gives the same colony
   head_count: HeadCount,  // how many penguins, from 2 to 16
   out: cli.File?,         // the folder to save the pictures in (default: colony)
+  diver: cli.AnyText?,    // who dives in the other ending (default: the first bird)
 }
 
 Options is cli.Cli {
-  seed as "SEED", head_count as "COUNT", out as "-o --out FOLDER"
+  seed as "SEED", head_count as "COUNT", out as "-o --out FOLDER", diver as "--diver NAME"
+}
+
+type NoSuchDiver { name: Text }
+
+fn chosen_colony(options: Options) -> Colony {
+  colony = Colony(options.seed, options.head_count)
+  name = options.diver?.text() else return colony
+  colony.with_diver(system.raw_name_bytes(name)) else fail NoSuchDiver { name }
 }
 
 fn save(pictures: [Picture], folder: Path) {
@@ -23,9 +34,14 @@ fn save(pictures: [Picture], folder: Path) {
   for picture in pictures { io.save("{folder}/{picture.file_name}", picture.contents) }
 }
 
-fn print_summary(colony: Colony, pictures: [Picture]) {
+fn print_summary(colony: Colony, pictures: [Picture], names_the_diver: Bool) {
   for penguin in colony.penguins {
     Console.print("{penguin.name}, in {penguin.route.name}, {penguin.excuse.description}")
+  }
+
+  if names_the_diver {
+    diver = colony.penguins[colony.diver]
+    Console.print("{diver.name} dives from stop {ending.fork_stop(colony.diver) + 1}")
   }
 
   Console.print("")
@@ -36,10 +52,16 @@ fn print_summary(colony: Colony, pictures: [Picture]) {
 
 fn main() -> u8 {
   options = cli.read<Options>("penguins") catch e { return cli.report(e) }
-  colony = Colony(options.seed, options.head_count)
+  colony = chosen_colony(options) catch e {
+    return io.report(
+      2,
+      "penguins: --diver: nobody in the cast is called {system.unquoted_line(e.name)}",
+    )
+  }
+
   pictures = album.pictures(colony)
   folder: Path = options.out?.path() else "colony"
   save(pictures, folder) catch e { return io.report(1, "penguins: {e}") }
-  print_summary(colony, pictures)
+  print_summary(colony, pictures, names_the_diver: options.diver is not none)
   0
 }

@@ -1,5 +1,5 @@
 // These tests run the real main on a simulated machine.
-import server/scenarios { read_file, read_file_bytes, run_command, write_file }
+import server/scenarios { main_host, read_file, read_file_bytes, run_command, write_file }
 
 fn with_tool(scene: fn()) { scenarios.run(main, autostart: false, scene) }
 
@@ -125,5 +125,58 @@ test "a picture that can't be saved is reported, and those before it stay" with 
     expect (run.exit_code, run.stdout) == (1, "")
     expect run.stderr.starts_with("penguins: \"colony/loop.svg\"")
     expect read_file("colony/map.svg") is some(map) and map.ends_with("</svg>\n")
+  })
+}
+
+test "the diver is announced after the cast, with the stop where it leaves the loop"
+    with scenarios {
+  with_tool(() => {
+    run = run_command("7 3 --diver Hattie")
+    expect (run.exit_code, run.stderr) == (0, "")
+    expect run.stdout == """
+      Sven, in violet, is absorbed in its feet
+      Hattie, in red, bows the next bird forward
+      Wilf, in blue, moonwalks
+      Hattie dives from stop 5
+
+      map.svg           who slipped behind whom
+      moves.svg         every bird's moves
+      loop.svg          the shuffle, animated
+      ending.svg        the other ending, animated
+      moves-clean.svg   32 x 3 cells of 40 x 40
+      moves-clean.ppm   32 x 3 cells of 40 x 40
+      map-clean.svg     1 x 14 cells of 175 x 54
+      map-clean.ppm     1 x 14 cells of 175 x 54
+      loop-clean.svg    12 x 9 cells of 175 x 54
+      loop-clean.ppm    12 x 9 cells of 175 x 54
+      ending-clean.svg  12 x 4 cells of 175 x 54
+      ending-clean.ppm  12 x 4 cells of 175 x 54
+
+      """
+  })
+}
+
+test "naming the first bird as the diver adds the line, and changes no picture" with scenarios {
+  with_tool(() => {
+    expect run_command("7 2 --diver sVEN").stdout.lines()[2] == "Sven dives from stop 2"
+    for picture in album.pictures(Colony(7, 2)) {
+      expect read_file_bytes("colony/{picture.file_name}") == picture.contents
+    }
+  })
+}
+
+// Runs a command that has to be refused, and returns what it says.
+fn refusal(arguments: Str) -> Text {
+  run = run_command(arguments)
+  expect (run.exit_code, run.stdout) == (2, "")
+  expect not main_host().edit_disk(disk => disk.folders.has("colony"))
+  run.stderr
+}
+
+test "a diver who isn't in the cast is refused by name" with scenarios {
+  with_tool(() => {
+    name = each("Dot", "Sve", "O'Neil & Zoë", "-x", "")
+    expect refusal("7 3 --diver \"{name}\"")
+      == "penguins: --diver: nobody in the cast is called {name}\n"
   })
 }

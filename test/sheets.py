@@ -130,33 +130,38 @@ def check_loop(frames):
     assert [track.count(edge) for track in tracks] == [28] * len(tracks)
 
 
-def check_ending(frames):
-    diver, *others = zip(*(birds for _, birds in frames))
+def check_ending(frames, diver_turn):
+    others = list(zip(*(birds for _, birds in frames)))
+    diver = others.pop(diver_turn)
     steps = {tuple(x - track[0][0] for x, _, _ in track) for track in others}
     assert len(steps) == 1, "the others aren't in step"
     assert steps.pop()[12:] == (-27,) * 36, "the others don't step back and stay there"
     assert diver[12][0] == diver[0][0] < diver[-1][0] and diver[-1][1] == "swim"
 
 
-def check(seed, head_count):
-    folder = f"colony{head_count}"
-    command = [os.environ["PROGRAM"], str(seed), str(head_count), "-o", folder]
+def check(seed, head_count, options=(), diver_turn=0):
+    folder = f"colony{head_count}-{diver_turn}"
+    command = [os.environ["PROGRAM"], str(seed), str(head_count), "-o", folder, *options]
     summary = subprocess.run(command, check=True, capture_output=True, text=True).stdout
     moves, stops, loop, ending = (
         clean_cells(folder, name, summary) for name in ["moves", "map", "loop", "ending"]
     )
     assert (len(moves), len(loop), len(ending)) == (32 * head_count, 36 * head_count, 48)
     assert stops == loop[::12] + [loop[0]] + ending[::12], "the map's frames aren't the loop's"
+    fork = 36 * diver_turn + 12
+    assert ending[:4] == loop[fork : fork + 4], "the ending doesn't fork in the diver's turn"
 
     size = len(loop[0][0]) // 3, len(loop[0])
     assert frames_in(f"{folder}/map.svg", *size) == stops
     assert frames_in(f"{folder}/loop.svg", *size) == loop
-    assert frames_in(f"{folder}/ending.svg", *size) == loop[:12] + ending
+    assert frames_in(f"{folder}/ending.svg", *size) == loop[fork - 12 : fork] + ending
     assert sprites_in(f"{folder}/moves.svg") == moves
 
     check_loop(played_frames(f"{folder}/loop.svg"))
-    check_ending(played_frames(f"{folder}/ending.svg")[12:])
+    check_ending(played_frames(f"{folder}/ending.svg")[12:], diver_turn)
 
 
 check(0, 2)
 check(2**64 - 1, 16)
+check(7, 3, ["--diver", "Hattie"], diver_turn=1)
+check(42, 16, ["--diver", "Dot"], diver_turn=15)
