@@ -46,23 +46,24 @@ pub table Route | color: u32 {
 
 const clearest_routes = 8
 
-pub table Excuse | description: Str {
-  moonwalk       | "moonwalks"
-  bow            | "bows the next bird forward"
-  feet           | "is absorbed in its feet"
-  phone          | "really has to take this call"
-  nap            | "sleepwalks, allegedly"
-  newspaper      | "is just finishing the crossword"
-  whale          | "says: look, a whale!"
-  faint          | "comes over all faint"
-  sneeze         | "sneezes, with recoil"
-  parcel         | "is only a parcel"
-  balloon        | "gets carried away"
-  umbrella       | "thinks it looks wet out"
-  tea            | "can't swim so soon after tea"
-  broom          | "is just tidying up"
-  camera         | "backs up to get the view in"
-  warm_up        | "dives, but the wrong way"
+// `word` is how a cast file spells it.
+pub table Excuse | word: Str   | description: Str {
+  moonwalk       | "moonwalk"  | "moonwalks"
+  bow            | "bow"       | "bows the next bird forward"
+  feet           | "feet"      | "is absorbed in its feet"
+  phone          | "phone"     | "really has to take this call"
+  nap            | "nap"       | "sleepwalks, allegedly"
+  newspaper      | "newspaper" | "is just finishing the crossword"
+  whale          | "whale"     | "says: look, a whale!"
+  faint          | "faint"     | "comes over all faint"
+  sneeze         | "sneeze"    | "sneezes, with recoil"
+  parcel         | "parcel"    | "is only a parcel"
+  balloon        | "balloon"   | "gets carried away"
+  umbrella       | "umbrella"  | "thinks it looks wet out"
+  tea            | "tea"       | "can't swim so soon after tea"
+  broom          | "broom"     | "is just tidying up"
+  camera         | "camera"    | "backs up to get the view in"
+  warm_up        | "warmup"    | "dives, but the wrong way"
 }
 
 // The moonwalk, the bow and the feet are cast before any other excuse.
@@ -77,7 +78,13 @@ pub data Build {
   headwear: Headwear,
 }
 
-pub type Headwear = bare | tuft | crest | bobble_hat | cap
+pub table Headwear | word: Str {
+  bare             | "bare"
+  tuft             | "tuft"
+  crest            | "crest"
+  bobble_hat       | "bobble"
+  cap              | "cap"
+}
 
 const names: List<Text> = [
   "Agnes", "Barnaby", "Clive", "Dot", "Edna", "Fergus", "Gus", "Hattie", "Ivor", "Juno", "Kip",

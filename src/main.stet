@@ -1,10 +1,11 @@
-// penguins SEED COUNT [-o FOLDER] [--diver NAME]
+// penguins SEED COUNT [-o FOLDER] [--diver NAME] [--print-cast]
 //
 // Saves a colony's pictures, and prints who's in it and what was saved.
 import cli
 import io
 import system
 import ./album { Picture }
+import ./cast_file
 import ./colony { Colony }
 import ./ending
 import ./timetable { HeadCount }
@@ -15,6 +16,7 @@ data Options {
   head_count: HeadCount,  // how many penguins, from 2 to 16
   out: cli.File?,         // the folder to save the pictures in (default: colony)
   diver: cli.AnyText?,    // who dives in the other ending (default: the first bird)
+  print_cast: Bool,       // save nothing, and print the cast as a file to edit
 }
 
 Options is cli.Cli {
@@ -57,6 +59,11 @@ fn main() -> u8 {
       2,
       "penguins: --diver: nobody in the cast is called {system.unquoted_line(e.name)}",
     )
+  }
+
+  if options.print_cast {
+    Console.print(cast_file.write(colony.penguins).trim_suffix("\n"))
+    return 0
   }
 
   pictures = album.pictures(colony)

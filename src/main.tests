@@ -165,18 +165,39 @@ test "naming the first bird as the diver adds the line, and changes no picture" 
   })
 }
 
+fn has_made_a_folder() -> Bool { main_host().edit_disk(disk => disk.folders.has("colony")) }
+
 // Runs a command that has to be refused, and returns what it says.
 fn refusal(arguments: Str) -> Text {
   run = run_command(arguments)
   expect (run.exit_code, run.stdout) == (2, "")
-  expect not main_host().edit_disk(disk => disk.folders.has("colony"))
+  expect not has_made_a_folder()
   run.stderr
 }
 
 test "a diver who isn't in the cast is refused by name" with scenarios {
   with_tool(() => {
     name = each("Dot", "Sve", "O'Neil & Zoë", "-x", "")
-    expect refusal("7 3 --diver \"{name}\"")
+    expect refusal("7 3 --diver \"{name}\" {each("", "--print-cast")}")
       == "penguins: --diver: nobody in the cast is called {name}\n"
+  })
+}
+
+test "--print-cast prints only the cast, even with a diver, and saves nothing" with scenarios {
+  with_tool(() => {
+    run = run_command("7 6 --print-cast {each("", "--diver dot", "-o colony")}")
+    expect (run.exit_code, run.stderr) == (0, "")
+    expect run.stdout == """
+      Sven, red, balloon, tuft
+      Hattie, blue, bow, bobble
+      Wilf, magenta, moonwalk, crest
+      Zelda, gold, faint, bare
+      Dot, cyan, phone, cap
+      Xavier, violet, feet, tuft
+
+      """
+
+    expect not has_made_a_folder()
+    expect run_command("7 2").exit_code == 0 and has_made_a_folder()
   })
 }
