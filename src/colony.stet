@@ -1,5 +1,6 @@
 // The cast: what each penguin is called, how it looks and how it gets out of going first.
 import random
+import ./casting
 import ./stations
 import ./timetable { HeadCount, Timetable }
 
@@ -13,16 +14,39 @@ pub type Colony {
   claim @diver < @penguins.size
   claim @penguins.size == @timetable.head_count
   claim @station_names.size == @timetable.stops.size
-  // No two penguins share a name, a color or an excuse.
+  // No two penguins share a name, a color or an excuse. In a name, A to Z match a to z.
   claim every b in 0..@penguins.size {
     every a in 0..b { can_be_told_apart(@penguins[a], @penguins[b]) }
   }
 
 spec fn can_be_told_apart(a: Penguin, b: Penguin) -> Bool {
-  a.name != b.name and a.route.color != b.route.color and a.excuse != b.excuse
+  a.name.lower_ascii() != b.name.lower_ascii()
+    and a.route.color != b.route.color
+    and a.excuse != b.excuse
 }
 
 pub data Penguin { name: Text, route: Route, excuse: Excuse, build: Build }
+
+// What someone asks for one bird. Whatever is none is left open.
+pub data Role {
+  name: Text? = none,
+  route: Route? = none,
+  excuse: Excuse? = none,
+  headwear: Headwear? = none,
+}
+
+// Whether the roles can all be obeyed.
+pub spec fn are_compatible(roles: [Role]) -> Bool {
+  every b in 0..roles.size {
+    every a in 0..b { not clash(roles[a], roles[b]) }
+  }
+}
+
+pub spec fn clash(a: Role, b: Role) -> Bool {
+  (a.name is some(one) and b.name is some(other) and one.lower_ascii() == other.lower_ascii())
+    or (a.route is not none and a.route == b.route)
+    or (a.excuse is not none and a.excuse == b.excuse)
+}
 
 // The first colors are the easiest to tell apart, so a small colony draws from those alone.
 pub table Route | color: u32 {
@@ -104,7 +128,7 @@ pub fn Colony.new(seed: u64, head_count: HeadCount) -> Colony {
 
   // The lists have no repeats, so nor does a sample of one.
   prove every b in 0..head_count {
-    every a in 0..b { cast[a] != cast[b] }
+    every a in 0..b { cast[a].lower_ascii() != cast[b].lower_ascii() }
   }
 
   prove every b in 0..head_count {
@@ -124,6 +148,61 @@ pub fn Colony.new(seed: u64, head_count: HeadCount) -> Colony {
 
   timetable = Timetable.shuffled(head_count, edit rng)
   Colony { seed, penguins, timetable, station_names: stations.name_stops(excuses, edit rng) }
+}
+
+// The roles are in turn order, and the birds after the last one are open.
+pub fn Colony.recast(self, roles: [Role]) -> Colony {
+  proved require roles.size <= @penguins.size, are_compatible(roles)
+
+  // Whatever a role gives is obeyed.
+  claim every bird, role in roles { plays(result.penguins[bird], role) }
+
+  // Nobody moves, and nobody's body changes.
+  claim result.timetable == @timetable and result.seed == @seed and result.diver == @diver
+  claim every bird, penguin in result.penguins {
+    identical(penguin.build, Build { ..@penguins[bird].build, headwear: penguin.build.headwear })
+  }
+
+  // The station in the middle of a turn follows the bird's excuse, and the others keep their names.
+  claim every stop, name in result.station_names {
+    if stop % 3 == 1 {
+      name == stations.landmark(result.penguins[stop / 3].excuse)
+    } else {
+      name == @station_names[stop]
+    }
+  }
+
+  all_roles = List.filled_by(@penguins.size, bird => roles.get(bird) else Role {})
+  cast = casting.share_out(
+    @penguins.map(penguin => penguin.name),
+    all_roles.map(role => role.name),
+    name => name.lower_ascii(),
+  )
+  routes = casting.share_out(
+    @penguins.map(penguin => penguin.route),
+    all_roles.map(role => role.route),
+    route => route,
+  )
+  excuses = casting.share_out(
+    @penguins.map(penguin => penguin.excuse),
+    all_roles.map(role => role.excuse),
+    excuse => excuse,
+  )
+
+  penguins = List.filled_by(@penguins.size, bird => {
+    plain = @penguins[bird].build
+    build = Build { ..plain, headwear: all_roles[bird].headwear else plain.headwear }
+    Penguin { name: cast[bird], route: routes[bird], excuse: excuses[bird], build }
+  })
+
+  Colony { ..self, penguins, station_names: stations.follow_excuses(@station_names, excuses) }
+}
+
+spec fn plays(penguin: Penguin, role: Role) -> Bool {
+  (role.name is none or role.name == penguin.name)
+    and (role.route is none or role.route == penguin.route)
+    and (role.excuse is none or role.excuse == penguin.excuse)
+    and (role.headwear is none or role.headwear == penguin.build.headwear)
 }
 
 // Returns none if nobody has that name.

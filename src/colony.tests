@@ -81,3 +81,30 @@ test "the diver is the first bird, or the one that's named, in capitals or not" 
     name => colony.with_diver(name)?.diver
   ) == [0, 1, 2, none, none, none, none]
 }
+
+test "open roles leave the plain colony as it is" (seed: u64, head_count: HeadCount, count: u8) {
+  plain = Colony(seed, head_count)
+  expect plain.recast(List.filled(Int(count) % (head_count + 1), Role {})) == plain
+}
+
+// Compare this with the plain colony above.
+test "a role takes its name, color and excuse from whoever had them, and stations follow" {
+  roles = [
+    Role { name: "WILF", route: :red, excuse: :tea },
+    Role { excuse: :moonwalk, headwear: :tuft },
+  ]
+  expect roll_call(Colony(7, 3).recast(roles)) == """
+    WILF red e32630 tea bobble_hat 6 7.5 5 2
+    Hattie violet 7d32d1 moonwalk tuft 6 8 5.5 2
+    Sven blue 1660e0 feet tuft 7.5 6.5 5 3
+    [0, 2, 1] Shepherd's Push
+    [0, 1, 2] Elevenses
+    [0, 1, 2] Tomorrow Park
+    [1, 0, 2] Slinkers Green
+    [2, 0, 1] Moonwalk Crescent
+    [2, 0, 1] Backfriars
+    [2, 1, 0] Waterloo (Avoided)
+    [2, 1, 0] Footing Broadway
+    [1, 2, 0] Upper Qualm
+    """
+}

@@ -4,7 +4,7 @@ import ./colony { Excuse }
 import ./timetable { stops_per_turn }
 
 // The stop in the middle of a bird's turn is named after its excuse.
-table landmark(excuse: Excuse) -> Str {
+pub table landmark(excuse: Excuse) -> Str {
   :moonwalk  => "Moonwalk Crescent"
   :bow       => "Bow Road"
   :feet      => "Footing Broadway"
@@ -70,4 +70,15 @@ pub fn name_stops(excuses: [Excuse], edit rng: random.Rng) -> List<Text> {
   }
 
   stops
+}
+
+// Renames the stop in the middle of each turn, for birds who now have these excuses.
+pub fn follow_excuses(stops: [Text], excuses: [Excuse]) -> List<Text> {
+  require stops.size == stops_per_turn * excuses.size
+
+  List.filled_by(stops.size, stop => if stop % stops_per_turn == 1 {
+    landmark(excuses[stop / stops_per_turn])
+  } else {
+    stops[stop]
+  })
 }
