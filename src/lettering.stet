@@ -1,5 +1,6 @@
 // The type and the heading that the two posters share.
 import markup
+import unicode
 import ./colony { Colony }
 import ./palette
 import ./svg { hex }
@@ -21,6 +22,48 @@ pub fn label(words: Str, x: Int, y: Int, style: Style, align: Align = :start) ->
     <text x='{x}' y='{y}' font-size='{style.size}' font-weight='{style.weight}' text-anchor='{align}'>{words}</text>
 
     """
+}
+
+// A label for words that someone else chose, which starts at x and takes no more than `room`.
+//
+// The viewer picks the font, so widths here are estimates. They're safe for Latin letters. Any
+// other label is also given its exact length, which the viewer squeezes or stretches it to.
+pub fn fitted_label(words: Str, x: Int, y: Int, style: Style, room: Int) -> Html {
+  glyphs = unicode.graphemes(words).list()
+  ems = glyphs.sum(glyph => width_in_ems(glyph))
+
+  // Accents can be piled on one letter, and would reach the label above or below.
+  pile = glyphs.map(glyph => accent_count(glyph)).max() else 0
+  largest = min(style.size, min(F64(room) / ems, 2.0 * style.size / F64(pile + 1)))
+  if largest == style.size and glyphs.all(glyph => is_latin(glyph)) and not words.contains("  ") {
+    return label(words, x, y, style)
+  }
+
+  size = (largest * 10.0).floor() / 10.0
+  length = (size * ems * 10.0).floor() / 10.0
+  """
+    <text x='{x}' y='{y}' font-size='{size}' font-weight='{style.weight}' textLength='{length}' lengthAdjust='spacingAndGlyphs' xml:space='preserve'>{words}</text>
+
+    """
+}
+
+// These allow for a wide bold face, such as DejaVu Sans.
+fn width_in_ems(glyph: Str) -> F64 {
+  if unicode.display_width(glyph) > 1 { return 1.2 }
+  match unicode.nfd(glyph).char_list()[0] {
+    'i' | 'j' | 'l' | 'I' | ' ' | '.' | '\'' => 0.4
+    'f' | 'r' | 't' | '-' => 0.5
+    'm' | 'w' | 'M' | 'W' | '@' | '%' => 1.2
+    letter if unicode.is_lower(letter) or letter.is_digit() => 0.72
+    else => 0.88
+  }
+}
+
+// Whether it's one character, which is ASCII apart from any accents.
+fn is_latin(glyph: Str) -> Bool { glyph.char_count() == 1 and unicode.nfd(glyph)[0] < 128 }
+
+fn accent_count(glyph: Str) -> Int {
+  glyph.char_list().count(each => unicode.category(each) is :nonspacing_mark | :enclosing_mark)
 }
 
 // A sheet of paper with a heading, under which the body is drawn.

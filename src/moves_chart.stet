@@ -2,13 +2,14 @@
 import markup
 import ./canvas { Color }
 import ./colony { Colony }
-import ./lettering { heading_height, label, margin }
+import ./lettering { fitted_label, heading_height, label, margin }
 import ./moves { Move, poses_per_move }
 import ./puppet { baseline, sprite_size }
 import ./sheet { Atlas, Scene }
 import ./svg { hex }
 
 const names_width = 116
+const name_room = names_width - 10
 const moves_per_row = 4
 const move_width = poses_per_move * sprite_size + 10
 const move_height = sprite_size + 16
@@ -20,10 +21,8 @@ pub fn draw(colony: Colony, atlas: Atlas) -> Text {
   for bird, penguin in colony.penguins {
     top = heading_height + 10 + bird * bird_height
     color = penguin.route.color
-    body.add(
-      "<path fill='{hex(color)}' d='M{margin} {top + baseline}h{names_width - 10}v3H{margin}z'/>\n"
-    )
-    body.add(label(penguin.name, margin, top + baseline - 6, :title))
+    body.add("<path fill='{hex(color)}' d='M{margin} {top + baseline}h{name_room}v3H{margin}z'/>\n")
+    body.add(fitted_label(penguin.name, margin, top + baseline - 6, :title, name_room))
     body.add(label(penguin.excuse.description, margin, top + baseline + 13, :note))
     for nth, move in Move.all {
       first = bird * grid.columns + nth * poses_per_move

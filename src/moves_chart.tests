@@ -1,4 +1,6 @@
-import ./tracing { is_on_page, is_under, labels, marks, page_end, spot_of, tags }
+import ./tracing {
+  held_labels, is_on_page, is_under, labels, marks, page_end, spot_of, tags, with_long_names,
+}
 
 test "the chart shows each pose of each bird once, after the name of its move" {
   colony = Colony(9, 3)
@@ -46,4 +48,13 @@ test "every pose and its caption are wholly on the page, over the paper" {
   end = page_end(source)
   for pose in tags(source, "use") { expect is_on_page(spot_of(pose), 40.0, 56.0, end) }
   expect is_under(source, "rect", "use")
+}
+
+test "a long name ends before the first sprite" {
+  colony = with_long_names(Colony(9, 2))
+  source = draw(colony, Atlas(colony))
+  expect held_labels(source).size == 2
+  for (_, end) in held_labels(source) {
+    expect tags(source, "use").all(pose => end < spot_of(pose).x)
+  }
 }

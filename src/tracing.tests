@@ -1,4 +1,5 @@
 // Helpers that read a finished SVG back, for the tests of the two posters.
+import ./colony { Colony, Role }
 
 pub fn attribute(tag: Str, name: Str) -> Str {
   rest = tag.cut_text(" {name}='").1 else panic("{tag} has no {name}")
@@ -61,4 +62,17 @@ pub fn is_under(source: Str, lower: Str, upper: Str) -> Bool {
   last_lower = all_tags.find_last_where(tag => tag.starts_with(lower)) else return false
   first_upper = all_tags.find_where(tag => tag.starts_with(upper)) else return false
   last_lower < first_upper
+}
+
+// Where each label that's held to a length begins, and the x at which it ends.
+pub fn held_labels(source: Str) -> List<(Spot, F64)> {
+  held = tags(source, "text ").filter(tag => tag.contains(" textLength="))
+  held.map(tag => (spot_of(tag), spot_of(tag).x + number(attribute(tag, "textLength"))))
+}
+
+// Every bird has a name of 20 wide letters.
+pub fn with_long_names(colony: Colony) -> Colony {
+  colony.recast(List.filled_by(colony.penguins.size, bird => Role {
+    name: "W".repeat(bird) + "M".repeat(20 - bird),
+  }))
 }

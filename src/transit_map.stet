@@ -5,7 +5,7 @@ import ./colony { Colony }
 import ./deep_sea
 import ./ending { fork_stop }
 import ./film { Frame, frames_per_stop }
-import ./lettering { heading_height, label, margin }
+import ./lettering { fitted_label, heading_height, label, margin }
 import ./network { bend_top, row_pitch }
 import ./palette
 import ./sheet { Atlas }
@@ -248,7 +248,7 @@ fn key(colony: Colony, corner: Point) -> Html {
     x = corner.x + bird / per_column * column_width
     y = corner.y + 24 + bird % per_column * entry_height
     drawn.add("<path fill='{hex(penguin.route.color)}' d='M{x} {y - 5}h16v{line_width}h-16z'/>\n")
-    drawn.add(label("{penguin.name} line", x + 21, y, :name))
+    drawn.add(fitted_label("{penguin.name} line", x + 21, y, :name, room: column_width - 26))
     drawn.add(label(penguin.excuse.description, x + 21, y + 9, :note))
   }
 

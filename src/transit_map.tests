@@ -2,7 +2,8 @@
 import ./colony { Excuse }
 import ./timetable { HeadCount }
 import ./tracing {
-  Spot, attribute, is_on_page, is_under, labels, marks, number, page_end, spot_of, tags,
+  Spot, attribute, held_labels, is_on_page, is_under, labels, marks, number, page_end, spot_of,
+  tags, with_long_names,
 }
 
 fn corners(tag: Str) -> List<Spot> {
@@ -267,4 +268,16 @@ test "nothing is painted over what has to be seen" {
   expect is_under(source, "use href='#ledge", "polyline")
   expect is_under(source, "polyline", "circle class='swap'")
   expect is_under(source, "polyline", "use href='#bird")
+}
+
+test "a long name in the key ends before the next column, and on the page" {
+  set_time_limit(120s)
+  colony = with_long_names(Colony(4, each(2, 5, 9, 13)))
+  source = draw(colony, Atlas(colony))
+  swatches = marks(source).filter(mark => mark.outline.ends_with("h16v4h-16z"))
+  expect held_labels(source).size == colony.penguins.size
+  for (start, end) in held_labels(source) {
+    expect end < page_end(source).x
+    expect swatches.all(swatch => swatch.x < start.x or end < swatch.x)
+  }
 }

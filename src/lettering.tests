@@ -1,0 +1,34 @@
+import ./tracing { attribute, number }
+
+fn fitted(words: Str) -> Text { fitted_label(words, 20, 100, :title, 106).into_text() }
+
+test "a short name in Latin letters is an ordinary label" {
+  name = each("Quentin", "Zoë", "O'Neil", "A & B")
+  expect fitted(name) == label(name, 20, 100, :title).text()
+}
+
+test "a long name is set smaller, and held to its room" {
+  tag = fitted(each("W", "i", "É", "Щ", "企", "🐧", "\u{fdfd}").repeat(20))
+  expect 4.0 < number(attribute(tag, "font-size")) < 19.0
+  expect 100.0 < number(attribute(tag, "textLength")) <= 106.0
+  expect attribute(tag, "lengthAdjust") == "spacingAndGlyphs"
+}
+
+test "one character of unknown width is held to a length too" {
+  expect number(attribute(fitted(each("\u{fdfd}", "\u{2e3b}", "\u{1242b}")), "textLength")) < 25.0
+}
+
+test "a pile of accents is set small enough to stay on its own line" {
+  expect attribute(fitted("a" + "\u{301}".repeat(19)), "font-size") == "1.9"
+}
+
+test "a name is written as it is, with its run of spaces, and can't add markup" {
+  expect fitted("<a>  & b").ends_with(" xml:space='preserve'>&lt;a&gt;  &amp; b</text>\n")
+}
+
+test "any words are given a size, and no more than their room" (words: Text) {
+  source = fitted(words.first_bytes(25))
+  tag = source.cut('>').0
+  expect 0.0 < number(attribute(tag, "font-size")) <= 19.0
+  if tag.contains("textLength") { expect 0.0 < number(attribute(tag, "textLength")) <= 106.0 }
+}
