@@ -1,0 +1,112 @@
+import ./colony { Colony }
+
+test "spaces, blank lines, Windows line ends and a byte-order mark are ignored" {
+  text = "\u{feff}\r\n  Ann  Lee ,RED,\tWarmUp , Bobble \r\n \t \n\nBen,, tea\r\n,\n,,,cap"
+  expect parse(text, 4) == [
+    Role { name: "Ann  Lee", route: :red, excuse: :warm_up, headwear: :bobble_hat },
+    Role { name: "Ben", excuse: :tea },
+    Role {},
+    Role { headwear: :cap },
+  ]
+}
+
+test "a file with no birds leaves them all open" {
+  expect parse(each("", "\u{feff}", "\n\r\n  "), 2) == []
+}
+
+test "a name is kept as it's written, up to 20 code points" {
+  name =
+    each("Éléonore de Châtenay", "🐧".repeat(20), "\u{a0}x\u{a0}", "a\u{2028}\u{200d}", "#\"<&")
+  expect parse(name, 2) == [Role { name }]
+}
+
+test "only A to Z match a to z, and headwear may repeat" {
+  expect parse("Zoë,,,cap\nZOË,,,cap", 2).size == 2
+}
+
+fn mistake(text: Str) -> (Int, Problem)? {
+  _ = parse(text, 3) catch e { return (e.line_number, e.problem) }
+  none
+}
+
+test mistake {
+  "a,red,tea,cap,"                    => (1, :too_many_fields)
+  "\n,,,,"                            => (2, :too_many_fields)
+  "Bartholomew Fitzroy X"             => (1, :long_name)
+  "e\u{301}".repeat(11)               => (1, :long_name)
+  "a\tb"                              => (1, :control_character)
+  "a\rb"                              => (1, :control_character)
+  "a\u{0}"                            => (1, :control_character)
+  "\u{c}a"                            => (1, :control_character)
+  "a\u{7f}"                           => (1, :control_character)
+  "a\u{9f}"                           => (1, :control_character)
+  ",Mauve"                            => (1, :unknown(:color, "Mauve"))
+  ",pin\u{212a}"                      => (1, :unknown(:color, "pin\u{212a}"))
+  ",tea"                              => (1, :unknown(:color, "tea"))
+  ",,warm_up"                         => (1, :unknown(:excuse, "warm_up"))
+  ",,,bobble_hat"                     => (1, :unknown(:headwear, "bobble_hat"))
+  "Zoë\nBen\n zOë"                    => (3, :repeated(:name))
+  "Ann, teal\n\nBen, Teal\nCy, mauve" => (3, :repeated(:color))
+  ",,nap\r\n\r\n,,NAP"                => (3, :repeated(:excuse))
+  "a\nb\nc\n\n,\nb"                   => (5, :too_many_birds(3))
+  "a\nb\nc\n\n"                       => none
+}
+
+// Names that a file could lose part of, or that a plain colony may have too.
+const awkward_names: List<Text> = [
+  "\u{feff}Ann",
+  "\u{feff}",
+  "\u{a0}",
+  "a  b",
+  "red",
+  "dot",
+  "SVEN",
+  "Pip",
+  "\u{2028}",
+  "\u{fffe}",
+]
+
+data Line { name: u8?, route: Route?, excuse: Excuse?, headwear: Headwear? }
+
+fn Line.role(self) -> Role {
+  name = @name.map(nth => awkward_names[Int(nth) % awkward_names.size])
+  Role { name, route: @route, excuse: @excuse, headwear: @headwear }
+}
+
+fn Line.text(self) -> Text {
+  words = "{@route?.name else ""},{@excuse?.word else ""},{@headwear?.word else ""}"
+  " {@role().name else ""},{words}\n"
+}
+
+test "a file is obeyed, and the printed cast gives the same colony" (
+  seed: u64,
+  head_count: HeadCount,
+  lines: List<Line>,
+) {
+  var text = "", roles = List<Role>()
+  for line in lines.first_items(head_count) {
+    if roles.any(role => shared_field(role, line.role()) is not none) { continue }
+    text.add(line.text())
+    roles.push(line.role())
+  }
+
+  expect parse(text, head_count) == roles
+  plain = Colony(seed, head_count)
+  cast = plain.recast(roles)
+  expect plain.recast(parse(write(cast.penguins), head_count)) == cast
+}
+
+test "a first name that begins like a byte-order mark is read back whole" {
+  cast = Colony(7, 2).recast(parse("\n\u{feff}Ann", 2))
+  expect parse(write(cast.penguins), 2)[0].name == "\u{feff}Ann"
+}
+
+test "any text is a cast, or has a line at fault" (text: Text, head_count: HeadCount) {
+  roles = parse(text, head_count) catch e {
+    expect 1 <= e.line_number <= text.lines().size
+    return
+  }
+
+  cast = Colony(1, head_count).recast(roles)
+  expect Colony(1, head_count).recast(parse(write(cast.penguins), head_count)) == cast
+}
