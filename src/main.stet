@@ -1,4 +1,4 @@
-// penguins SEED COUNT [-o FOLDER] [--diver NAME] [--print-cast]
+// penguins SEED COUNT [-o FOLDER] [--cast FILE] [--diver NAME] [--print-cast]
 //
 // Saves a colony's pictures, and prints who's in it and what was saved.
 import cli
@@ -11,22 +11,41 @@ import ./ending
 import ./timetable { HeadCount }
 
 // Makes a colony of pixel penguins, none of whom wants to dive first.
+//
+// A cast file has a line for each bird, in turn order: name, color, excuse, headwear.
+// The seed fills in whatever is empty or left off. A name has up to 20 characters.
+//
+// Colors: red, blue, green, gold, magenta, orange, cyan, violet, lime, brown, teal,
+// pink, claret, mint, olive, lilac
+//
+// Excuses: moonwalk, bow, feet, phone, nap, newspaper, whale, faint, sneeze, parcel,
+// balloon, umbrella, tea, broom, camera, warmup
+//
+// Headwear: bare, tuft, crest, bobble, cap
+//
 data Options {
   seed: u64,              // from 0 to 18446744073709551615; the same one gives the same colony
   head_count: HeadCount,  // how many penguins, from 2 to 16
   out: cli.File?,         // the folder to save the pictures in (default: colony)
+  cast: cli.File?,        // a cast file, to choose names, colors, excuses and headwear
   diver: cli.AnyText?,    // who dives in the other ending (default: the first bird)
   print_cast: Bool,       // save nothing, and print the cast as a file to edit
 }
 
 Options is cli.Cli {
-  seed as "SEED", head_count as "COUNT", out as "-o --out FOLDER", diver as "--diver NAME"
+  seed as "SEED",
+  head_count as "COUNT",
+  out as "-o --out FOLDER",
+  cast as "--cast FILE",
+  diver as "--diver NAME"
 }
 
 type NoSuchDiver { name: Text }
 
 fn chosen_colony(options: Options) -> Colony {
-  colony = Colony(options.seed, options.head_count)
+  cast = if options.cast?.path() is some(path) { io.read_text(path) } else { "" }
+  roles = cast_file.parse(cast, options.head_count)
+  colony = Colony(options.seed, options.head_count).recast(roles)
   name = options.diver?.text() else return colony
   colony.with_diver(system.raw_name_bytes(name)) else fail NoSuchDiver { name }
 }
@@ -55,10 +74,16 @@ fn print_summary(colony: Colony, pictures: [Picture], names_the_diver: Bool) {
 fn main() -> u8 {
   options = cli.read<Options>("penguins") catch e { return cli.report(e) }
   colony = chosen_colony(options) catch e {
-    return io.report(
-      2,
-      "penguins: --diver: nobody in the cast is called {system.unquoted_line(e.name)}",
-    )
+    return io.report(2, match e {
+      io.Error(reason) => "penguins: --cast: {reason}"
+      cast_file.Mistake(mistake) => {
+        problem = system.unquoted_line(mistake.problem.message())
+        "penguins: --cast: line {mistake.line_number}: {problem}"
+      }
+      NoSuchDiver(diver) => {
+        "penguins: --diver: nobody in the cast is called {system.unquoted_line(diver.name)}"
+      }
+    })
   }
 
   if options.print_cast {

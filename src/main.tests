@@ -1,5 +1,6 @@
 // These tests run the real main on a simulated machine.
 import server/scenarios { main_host, read_file, read_file_bytes, run_command, write_file }
+import ./colony { Excuse, Headwear, Route }
 
 fn with_tool(scene: fn()) { scenarios.run(main, autostart: false, scene) }
 
@@ -199,5 +200,107 @@ test "--print-cast prints only the cast, even with a diver, and saves nothing" w
 
     expect not has_made_a_folder()
     expect run_command("7 2").exit_code == 0 and has_made_a_folder()
+  })
+}
+
+test "the open fields come from the plain colony" with scenarios {
+  with_tool(() => {
+    write_file("cast.txt", "Zoë, BLUE\n\n dot , , Tea\n,\n, red, moonwalk, crest\n")
+    run = run_command("7 6 --cast cast.txt --print-cast")
+    expect (run.exit_code, run.stderr) == (0, "")
+    expect run.stdout == """
+      Zoë, blue, balloon, tuft
+      dot, gold, tea, bobble
+      Wilf, magenta, bow, crest
+      Zelda, red, moonwalk, crest
+      Sven, cyan, phone, cap
+      Xavier, violet, feet, tuft
+
+      """
+  })
+}
+
+test "a cast and a diver work together" with scenarios {
+  with_tool(() => {
+    write_file("cast.txt", "\u{feff}Mum & <Dad>, cyan, warmup, bobble\r\nO'Neil, blue\r\n")
+    run = run_command("3 4 --cast cast.txt --diver pip")
+    expect (run.exit_code, run.stderr) == (0, "")
+    expect run.stdout == """
+      Mum & <Dad>, in cyan, dives, but the wrong way
+      O'Neil, in blue, bows the next bird forward
+      Hattie, in gold, thinks it looks wet out
+      Pip, in red, moonwalks
+      Pip dives from stop 11
+
+      map.svg           who slipped behind whom
+      moves.svg         every bird's moves
+      loop.svg          the shuffle, animated
+      ending.svg        the other ending, animated
+      moves-clean.svg   32 x 4 cells of 40 x 40
+      moves-clean.ppm   32 x 4 cells of 40 x 40
+      map-clean.svg     1 x 17 cells of 202 x 54
+      map-clean.ppm     1 x 17 cells of 202 x 54
+      loop-clean.svg    12 x 12 cells of 202 x 54
+      loop-clean.ppm    12 x 12 cells of 202 x 54
+      ending-clean.svg  12 x 4 cells of 202 x 54
+      ending-clean.ppm  12 x 4 cells of 202 x 54
+
+      """
+  })
+}
+
+test "any name in the file can be the diver's" with scenarios {
+  with_tool(() => {
+    name = each("-x", "--help", "Zoë", "\u{10fe80}")
+    write_file("cast.txt", "\n,\n{name}")
+    typed = system.decode_file_name(name)
+    run = run_command("7 2 --cast cast.txt --diver {typed}")
+    expect run.stdout.lines()[2] == "{name} dives from stop 5"
+  })
+}
+
+test "a mistake in the cast is refused by its line" with scenarios {
+  with_tool(() => {
+    (arguments, cast, message) = each(
+      ("7 3", "Ann, teal\n\nBen, Teal\nCy, mauve\n", "line 3: an earlier bird has that color"),
+      ("1 2 --print-cast", "Ann\nBen\nCy\n", "line 3: the colony has only 2 birds"),
+      (
+        "1 2",
+        "Éléonore de Châtenay\nBartholomew Fitzroy X\n",
+        "line 2: a name has at most 20 characters",
+      ),
+      ("1 2 --diver Nobody", "Ann, mauve", "line 1: unknown color \"mauve\" (see --help)"),
+      ("1 2", "A\u{1b}nn", "line 1: a name can't have a control character"),
+      ("1 2", ",,,,", "line 1: a bird has at most four fields: name, color, excuse, headwear"),
+    )
+
+    write_file("cast.txt", cast)
+    expect refusal("{arguments} --cast cast.txt") == "penguins: --cast: {message}\n"
+  })
+}
+
+test "a diver who has been recast is refused" with scenarios {
+  with_tool(() => {
+    write_file("cast.txt", "Ann\n")
+    expect refusal("7 3 --cast cast.txt --diver Sven")
+      == "penguins: --diver: nobody in the cast is called Sven\n"
+  })
+}
+
+test "a cast that's missing, a folder or not UTF-8 is refused" with scenarios {
+  with_tool(() => {
+    write_file("folder/inside", "")
+    write_file("latin1.txt", ['Z', 'o', 0xeb])
+    file = each("missing.txt", "folder", "latin1.txt")
+    expect refusal("7 3 --cast {file}").starts_with("penguins: --cast: \"{file}\": ")
+  })
+}
+
+test "the help lists every word that a cast can use" with scenarios {
+  with_tool(() => {
+    help = run_command("--help").stdout.words().list().join(" ")
+    expect help.contains("Colors: {Route.all.map(route => route.name).join(", ")} ")
+    expect help.contains("Excuses: {Excuse.all.map(excuse => excuse.word).join(", ")} ")
+    expect help.contains("Headwear: {Headwear.all.map(headwear => headwear.word).join(", ")} ")
   })
 }
