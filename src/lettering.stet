@@ -49,10 +49,15 @@ pub fn fitted_label(words: Str, x: Int, y: Int, style: Style, room: Int) -> Html
 
 // These allow for a wide bold face, such as DejaVu Sans.
 fn width_in_ems(glyph: Str) -> F64 {
-  if unicode.display_width(glyph) > 1 { return 1.2 }
+  columns = unicode.display_width(glyph)
+  if columns == 0 { return 0.1 }
+  if columns > 1 { return 1.2 }
+
+  // An accent can widen a narrow letter.
+  is_bare = glyph.size == 1
   match unicode.nfd(glyph).char_list()[0] {
-    'i' | 'j' | 'l' | 'I' | ' ' | '.' | '\'' => 0.4
-    'f' | 'r' | 't' | '-' => 0.5
+    'i' | 'j' | 'l' | 'I' | ' ' | '.' | '\'' if is_bare => 0.4
+    'f' | 'r' | 't' | '-' if is_bare => 0.5
     'm' | 'w' | 'M' | 'W' | '@' | '%' => 1.2
     letter if unicode.is_lower(letter) or letter.is_digit() => 0.72
     else => 0.88

@@ -14,8 +14,16 @@ test "a long name is set smaller, and held to its room" {
   expect attribute(tag, "lengthAdjust") == "spacingAndGlyphs"
 }
 
+test "an accent beside a narrow letter is allowed for" {
+  expect fitted("ľ".repeat(13)).contains("textLength")
+}
+
 test "one character of unknown width is held to a length too" {
   expect number(attribute(fitted(each("\u{fdfd}", "\u{2e3b}", "\u{1242b}")), "textLength")) < 25.0
+}
+
+test "a name isn't stretched to make room for characters that take none" {
+  expect number(attribute(fitted("A" + "\u{200b}".repeat(5)), "textLength")) < 30.0
 }
 
 test "a pile of accents is set small enough to stay on its own line" {
