@@ -24,7 +24,21 @@ pub fn share_out<T: Copy + Equal, K: Equal>(plain: [T], given: [T?], key: fn(T) 
     if given[bird] is none and is_free(given, plain[bird], key) { plain[bird] } else { given[bird] }
   })
 
+  spec kept = held
   for bird in 0..held.size {
+    invariant held.size == kept.size
+    invariant every at in 0..held.size {
+      if kept[at] is not none {
+        held[at] == kept[at]
+      } else if held[at] is some(value) {
+        plain.has(value)
+      }
+    }
+
+    invariant if plain.all_distinct(key) and has_no_repeats(given, key) {
+      has_no_repeats(held, key)
+    }
+
     if held[bird] is none {
       held[bird] = plain.first_where(value => is_free(held, value, key))
     }

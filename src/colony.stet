@@ -157,6 +157,11 @@ pub fn Colony.recast(self, roles: [Role]) -> Colony {
   // Whatever a role gives is obeyed.
   claim every bird, role in roles { plays(result.penguins[bird], role) }
 
+  // An open field stays as it was, unless a role gives that value to another bird.
+  claim every bird, penguin in result.penguins {
+    keeps_the_rest(@penguins[bird], penguin, roles.get(bird) else Role {}, roles)
+  }
+
   // Nobody moves, and nobody's body changes.
   claim result.timetable == @timetable and result.seed == @seed and result.diver == @diver
   claim every bird, penguin in result.penguins {
@@ -189,6 +194,10 @@ pub fn Colony.recast(self, roles: [Role]) -> Colony {
     excuse => excuse,
   )
 
+  prove cast.all_distinct(name => name.lower_ascii())
+  prove routes.all_distinct(route => route)
+  prove excuses.all_distinct(excuse => excuse)
+
   penguins = List.filled_by(@penguins.size, bird => {
     plain = @penguins[bird].build
     build = Build { ..plain, headwear: all_roles[bird].headwear else plain.headwear }
@@ -203,6 +212,19 @@ spec fn plays(penguin: Penguin, role: Role) -> Bool {
     and (role.route is none or role.route == penguin.route)
     and (role.excuse is none or role.excuse == penguin.excuse)
     and (role.headwear is none or role.headwear == penguin.build.headwear)
+}
+
+spec fn keeps_the_rest(was: Penguin, now: Penguin, own: Role, roles: [Role]) -> Bool {
+  is_name_taken = any role in roles {
+    role.name is some(name) and name.lower_ascii() == was.name.lower_ascii()
+  }
+
+  is_route_taken = any role in roles { role.route == was.route }
+  is_excuse_taken = any role in roles { role.excuse == was.excuse }
+  (own.name is not none or is_name_taken or now.name == was.name)
+    and (own.route is not none or is_route_taken or now.route == was.route)
+    and (own.excuse is not none or is_excuse_taken or now.excuse == was.excuse)
+    and (own.headwear is not none or now.build.headwear == was.build.headwear)
 }
 
 // Returns none if nobody has that name.
