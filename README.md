@@ -17,15 +17,50 @@ browser first.
 | `loop.svg`, `ending.svg` | The shuffle and the other ending, animated. |
 | `moves-clean` | A row of 40 x 40 sprites for each bird, four for each move: wait, waddle, excuse, getaway, peek, startle, dive and swim. |
 | `map-clean` | The map's frames in one column: the loop's stops, its first stop again, and the branch's four. |
-| `loop-clean`, `ending-clean` | Every frame, in reading order, at 130 ms each. Each row of 12 begins with a frame that's on the map. To play the ending, cut to it after the loop's first row. |
+| `loop-clean`, `ending-clean` | Every frame, in reading order, at 130 ms each. Each row of 12 begins with a frame that's on the map. To play the ending, cut to it in place of the loop's row for the fork, which is the second unless you choose a diver. |
 
 Each clean sheet comes as SVG and as PPM, with no lines, margins or gaps, and the program prints its
 cell size. The SVG is transparent. The PPM has `#e4f2f7` behind it, which no sprite uses.
 
+## Casting your own colony
+
+    tmp/main 7 6 --print-cast > cast.txt       # saves no pictures; edit this file
+    tmp/main 7 6 --cast cast.txt --diver Dot   # Dot gets wet, and not the first bird
+
+A cast is UTF-8 text with a line for each bird, in turn order: `name, color, excuse, headwear`.
+
+    Zoë, blue
+    Dot, , tea
+    ,
+    , red, moonwalk, crest
+
+A name has up to 20 code points, with no commas or control characters, and is set smaller on the
+posters if it has to be. `--help` lists the other words. In names and words, A to Z match a to z.
+Spaces around fields, blank lines, Windows line ends and a leading byte-order mark are ignored.
+
+A field that's empty or left off is open, as are the birds after the last line. It keeps its value
+in the plain colony, which the seed and the count give alone, unless the file gives that name, color
+or excuse to another bird. Those who lost out then take, in turn order, the plain colony's first
+value that nobody has. Bodies and places are always the seed's.
+
+With `--diver`, the other ending forks at the middle stop of that bird's turn, and a line such as
+`Dot dives from stop 5` follows the cast in the summary.
+
+A file that can't be read or isn't UTF-8 is refused with exit code 2, before anything is saved. So
+is a diver who isn't in the final cast. So are these, by the number of the first line at fault: over
+four fields, a bad name, an unknown word, a name, color or excuse that an earlier line has, and a
+bird beyond the head count.
+
 ## What's proved
-For every seed and head count:
-- **The cast.** No two penguins share a name, a color or an excuse, and each bird's sprites are
-  drawn from that penguin and its own excuse.
+For every seed, head count, cast and diver:
+- **The cast.** No two penguins share a name, a color or an excuse, even if A to Z are taken as a to
+  z, and each bird's sprites are drawn from that penguin and its own excuse.
+- **Your own cast.** Whatever was read from the file is obeyed, and an open field keeps its plain
+  value unless another bird was given it. Nobody's body or place at any stop changes. The station in
+  the middle of a turn is the one for that bird's final excuse, and the others keep their names.
+  Reading the file, and which spare value goes to a bird who lost out, are only tested.
+- **The diver.** A name is refused just when nobody has it. Otherwise that bird becomes the diver,
+  and nothing else about the colony changes.
 - **The shuffle.** At each stop, every bird has a place to itself. Before the next it stays put or
   swaps with the bird beside it, and the last stop leads to the first in the same way. At a stop's
   first frame each is exactly in its place. In no frame is one off the ice, or at the same spot as
@@ -37,11 +72,11 @@ For every seed and head count:
   more than three pixels, and the sea goes to its next phase on every third frame. Each move but
   waiting runs from its first pose to its last, and none is skipped or held for more than three
   frames. A waiting bird's poses come round at the same times between any two stops.
-- **The other ending.** Its first four frames are the loop's, and its sea keeps the loop's beat.
-  Then all but one bird step back one place by their getaways, in step, and stay there on the ice,
-  waiting or peeking. That one is left at the edge, only ever moves out to sea, by at most eight
-  pixels a frame, and ends up swimming. It's on the ice up to the brink, and beyond that it's diving
-  or swimming.
+- **The other ending.** Its first four frames are the loop's, from the middle stop of the diver's
+  turn, and its sea keeps the loop's beat. Then all but the diver step back one place by their
+  getaways, in step, and stay there on the ice, waiting or peeking. The diver is left at the edge,
+  only ever moves out to sea, by at most eight pixels a frame, and ends up swimming. It's on the ice
+  up to the brink, and beyond that it's diving or swimming.
 - **The map.** Its rows are the loop's and the ending's own frames, one in every 12. The track
   that's worked out for a bird passes through its place in every row, at the level of the ice.
   That's at its feet, except for the swimmer, whose line into the sea is only tested. A track runs
@@ -58,22 +93,31 @@ file. They take the places and the brink of the ice from src/stage.stet, rely on
 
 ## What's only tested
 - **Saved seeds.** Four seeds give the colonies that they always have, at every head count, and one
-  more is written out in full. Two runs with the same seed save the same files.
+  more is written out in full. Two runs with the same seed save the same files. Six runs without
+  the casting options match checksums of all that they printed and saved before there were any.
+- **The cast file.** How it's read, each refusal and its line, the words in the help, and who gets
+  which spare value. A printed cast, fed back, gives the same colony and the same files. Refusals
+  and `--print-cast` make no folder.
+- **Names on the posters.** Each is written as it was given, and a long one is held to a length that
+  ends before the next sprite, the key's next column and the side of the page. No test sets them in
+  a font. A short name in Latin letters relies on estimated widths, and any other on the viewer
+  obeying SVG's `textLength`, as browsers do.
 - **The drawing.** Every pose fits its cell on all 1,080 builds. In one colony of 16, each bird
   wears its own color and no other in every pose, and the sprites match a checksum of ones that were
   looked over. The words for each excuse are pinned too. No two excuses look alike. The sea's four
   phases join up, and the places are on the ice.
 - **The map's page,** which is read back. Each line has its bird's color and runs through it, each
-  swap has one ring where the two lines cross, and one branch leaves the loop for the sea. The key
-  gives each color its own bird, and each station's name is beside its own ledge. The ledges and
-  the lines are all on the page, with the lines over the ice and under the rings and the birds.
+  swap has one ring where the two lines cross, and one branch leaves the loop for the sea, at the
+  diver's fork. The key gives each color its own bird, and each station's name is beside its own
+  ledge. The ledges and the lines are all on the page, even for the last bird's branch, with the
+  lines over the ice and under the rings and the birds.
 - **The chart of moves,** likewise. Each bird's poses are on the page, with its own name, excuse and
   color.
-- **The files,** for 2 and for 16 birds. The map, the animations and the clean sheets have the same
-  frames, pixel for pixel, the chart and its clean sheet have the same sprites, and the sheets cut
-  apart on their grids. In the saved loop nothing jumps and everyone has 28 frames at the edge, and
-  in the saved ending the others move in step. The animations' CSS is compared as text, and no test
-  plays it.
+- **The files,** for 2, 3 and 16 birds, with the first, a middle and the last bird diving. The map,
+  the animations and the clean sheets have the same frames, pixel for pixel, the chart and its clean
+  sheet have the same sprites, and the sheets cut apart on their grids. In the saved loop nothing
+  jumps and everyone has 28 frames at the edge. The saved ending starts one stop before the fork,
+  and the others move in step. The animations' CSS is compared as text, and no test plays it.
 - Every bird slips behind every other exactly once. It backs away by its getaway, and waddles
   forward.
 - The arguments and their ranges in the help, the exit codes, and what's left in the folder when a
@@ -81,5 +125,5 @@ file. They take the places and the brink of the ice from src/stage.stet, rely on
 
 ## What's checked as it runs
 The program stops with a panic, before it saves anything, if a sprite is missing, a sprite or a prop
-is placed off its canvas, a sheet's last row isn't full, or a line would have to cross more than one
-place between two rows.
+is placed off its canvas, a sheet's last row isn't full, a line would have to cross more than one
+place between two rows, or there's no spare value for a bird who lost out.
