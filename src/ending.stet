@@ -125,8 +125,6 @@ pub fn frames(timetable: Timetable, diver: Size) -> List<Frame> {
     every bird, actor in each.actors {
       if bird != diver and at >= 4 { acts_a_bystander(actor, is_under_way: at < 12) }
     }
-  } by {
-    others_in_step(timetable, diver, Stop.all[at / frames_per_stop], at % frames_per_stop)
   }
 
   // The diver is left at the edge. It only goes out to sea, never by a leap, and ends up swimming.
