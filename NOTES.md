@@ -1,12 +1,12 @@
 # Notes
 
 ## Open questions
-- **Is a tab a space?** Spaces around a field of the cast file are ignored, and a name can't have a
-  control character. A tab around a field is taken as a space, and one inside a name is refused.
-  Other kinds of space, such as a no-break space, are part of the name.
-- **Does `--print-cast` say who dives?** No. With `--diver` it still refuses a name that isn't in
-  the cast, but it prints only the cast, since `Hattie dives from stop 5` would be read back as a
-  bird.
+- **Is `#e32630` red?** A code can be exactly one of the 16 colors, and no two penguins may share a
+  color (rule 7). So it counts as that color: a later line with either spelling is refused, and a
+  bird whose open color it was loses out, as it would to the word. It's still printed as a code.
+- **May a bird wear the PPM's background, `#e4f2f7`?** Yes, since a code is worn exactly (rule 13)
+  and choosing one that shows up is left to the user. The background stays as it is, so keying it
+  out of that colony's PPM takes the scarf too. The clean SVG is unharmed.
 
 ## Rules that must always hold
 1. The loop has no seam: its last frame leads into its first as any frame leads into the next.
@@ -19,7 +19,8 @@
    It forks at the middle stop of the diver's turn, in the map, the animation and the clean sheets
    alike, and the whole branch is on the page.
 6. The clean sheets have no lines, and cut apart on an even grid without cutting a penguin.
-7. No two penguins share a name, a color or an excuse. In a name, A to Z match a to z.
+7. No two penguins share a name, a color or an excuse. In a name, A to Z match a to z. Two colors
+   are the same if their red, green and blue are, whether each is a word or a code.
 8. A penguin has the same name, color and excuse in every picture, in the map's key and in what's
    printed, and each station's name is beside its own stop. A name appears as it was written, and
    never runs into a sprite or another label, or off the page.
@@ -29,6 +30,10 @@
     and diver, saves the same files.
 11. No cast or diver moves anyone in the loop, or changes a body.
 12. A refusal exits with 2, prints only to standard error, and makes no folder.
+13. A bird that's given a code wears exactly that color in every picture, SVG and PPM alike, and
+    its line on the map is that color too. A bird has a code only if the cast file gives it one.
+14. A run whose cast has no code prints and saves the same bytes as before there were codes, the
+    help aside.
 
 ## Other rules
 - A colony has 2 to 16 birds, the map shows only the stops, and the files are replaced one at a
@@ -38,6 +43,9 @@
 - The station in the middle of a bird's turn at the edge is named after its final excuse. The others
   keep the names that the seed gives them.
 - The ending's animation plays the stop before the fork, then the ending, and then starts over.
+- A tab around a field of the cast file counts as a space, and one inside a name is refused. Other
+  kinds of space, such as a no-break space, are part of the name.
+- `--print-cast` doesn't say who dives, though it still refuses a `--diver` who isn't in the cast.
 - A line of the cast file that has only commas isn't blank. It's a bird whose fields are all open.
 - The control characters are U+0000 to U+001F and U+007F to U+009F. A carriage return is one of
   them, unless it's part of a Windows line end.
