@@ -1,6 +1,6 @@
 // A cast as text, with a line for each bird in turn order: name, color, excuse, headwear.
 import unicode
-import ./colony { Excuse, Headwear, Penguin, Role, Route }
+import ./colony { Excuse, Headwear, NamedColor, Penguin, Role, Route }
 import ./timetable { HeadCount }
 
 const max_name_length = 20  // in code points
@@ -67,7 +67,7 @@ fn shared_field(a: Role, b: Role) -> Field? {
     return :name
   }
 
-  if a.route is not none and a.route == b.route { return :color }
+  if a.route is not none and a.route?.color() == b.route?.color() { return :color }
   if a.excuse is not none and a.excuse == b.excuse { return :excuse }
   none
 }
@@ -78,7 +78,7 @@ fn parse_role(line: Str) -> Role {
   fields.grow_to(Field.all.size, "")
   Role {
     name: parse_name(fields[0]),
-    route: parse_word(fields[1], :color, Route.all, route => route.name),
+    route: parse_route(fields[1]),
     excuse: parse_word(fields[2], :excuse, Excuse.all, excuse => excuse.word),
     headwear: parse_word(fields[3], :headwear, Headwear.all, headwear => headwear.word),
   }
@@ -94,6 +94,10 @@ fn parse_name(name: Str) -> Text? {
   name
 }
 
+fn parse_route(word: Str) -> Route? {
+  Route.named(try parse_word(word, :color, NamedColor.all, color => color.name))
+}
+
 fn parse_word<T: Copy>(word: Str, field: Field, choices: [T], spelling: fn(T) -> Text) -> T? {
   if word.is_empty() { return none }
   choices.first_where(choice => spelling(choice).equals_no_case_ascii(word))
@@ -104,7 +108,7 @@ pub fn write(penguins: [Penguin]) -> Text {
   var text = ""
   for penguin in penguins {
     Penguin { name, route, excuse, build } = penguin
-    text.add("{name}, {route.name}, {excuse.word}, {build.headwear.word}\n")
+    text.add("{name}, {route.spelling()}, {excuse.word}, {build.headwear.word}\n")
   }
 
   // A name may begin with this character, and `parse` drops one from the start of the file.

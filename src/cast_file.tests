@@ -3,7 +3,7 @@ import ./colony { Colony }
 test "spaces, blank lines, Windows line ends and a byte-order mark are ignored" {
   text = "\u{feff}\r\n  Ann  Lee ,RED,\tWarmUp , Bobble \r\n \t \n\nBen,, tea\r\n,\n,,,cap"
   expect parse(text, 4) == [
-    Role { name: "Ann  Lee", route: :red, excuse: :warm_up, headwear: :bobble_hat },
+    Role { name: "Ann  Lee", route: :named(:red), excuse: :warm_up, headwear: :bobble_hat },
     Role { name: "Ben", excuse: :tea },
     Role {},
     Role { headwear: :cap },
@@ -66,15 +66,20 @@ const awkward_names: List<Text> = [
   "\u{fffe}",
 ]
 
-data Line { name: u8?, route: Route?, excuse: Excuse?, headwear: Headwear? }
+data Line { name: u8?, color: NamedColor?, excuse: Excuse?, headwear: Headwear? }
 
 fn Line.role(self) -> Role {
   name = @name.map(nth => awkward_names[Int(nth) % awkward_names.size])
-  Role { name, route: @route, excuse: @excuse, headwear: @headwear }
+  Role {
+    name,
+    route: @color.map(color => Route.named(color)),
+    excuse: @excuse,
+    headwear: @headwear,
+  }
 }
 
 fn Line.text(self) -> Text {
-  words = "{@route?.name else ""},{@excuse?.word else ""},{@headwear?.word else ""}"
+  words = "{@color?.name else ""},{@excuse?.word else ""},{@headwear?.word else ""}"
   " {@role().name else ""},{words}\n"
 }
 

@@ -1,5 +1,6 @@
 // The cast: what each penguin is called, how it looks and how it gets out of going first.
 import random
+import ./canvas { Color }
 import ./casting
 import ./stations
 import ./timetable { HeadCount, Timetable }
@@ -21,7 +22,7 @@ pub type Colony {
 
 spec fn can_be_told_apart(a: Penguin, b: Penguin) -> Bool {
   a.name.lower_ascii() != b.name.lower_ascii()
-    and a.route.color != b.route.color
+    and a.route.color() != b.route.color()
     and a.excuse != b.excuse
 }
 
@@ -44,28 +45,45 @@ pub spec fn are_compatible(roles: [Role]) -> Bool {
 
 pub spec fn clash(a: Role, b: Role) -> Bool {
   (a.name is some(one) and b.name is some(other) and one.lower_ascii() == other.lower_ascii())
-    or (a.route is not none and a.route == b.route)
+    or (a.route is not none and a.route?.color() == b.route?.color())
     or (a.excuse is not none and a.excuse == b.excuse)
 }
 
+// A bird's color, as it was asked for. A code can be the very color that a word names, so compare
+// two routes by `color`.
+pub type Route = named(NamedColor) | code(ColorCode)
+
+pub type ColorCode = Color where it <= 0xffffff
+
+pub table Route.color(self) -> Color {
+  :named(named) => named.color
+  :code(code)   => code
+}
+
+// How it's printed, and how a cast file spells it.
+pub table Route.spelling(self) -> Text {
+  :named(named) => named.name
+  :code(code)   => "#{code.hex(6)}"
+}
+
 // The first colors are the easiest to tell apart, so a small colony draws from those alone.
-pub table Route | color: u32 {
-  red           | 0xe32630
-  blue          | 0x1660e0
-  green         | 0x119c3f
-  gold          | 0xf7c400
-  magenta       | 0xe028b8
-  orange        | 0xff7a0d
-  cyan          | 0x0fc0e8
-  violet        | 0x7d32d1
-  lime          | 0x92d40f
-  brown         | 0x9c5a1a
-  teal          | 0x00807f
-  pink          | 0xff82ae
-  claret        | 0x96104a
-  mint          | 0x25dba0
-  olive         | 0x7d8200
-  lilac         | 0xa58cff
+pub table NamedColor | color: Color {
+  red                | 0xe32630
+  blue               | 0x1660e0
+  green              | 0x119c3f
+  gold               | 0xf7c400
+  magenta            | 0xe028b8
+  orange             | 0xff7a0d
+  cyan               | 0x0fc0e8
+  violet             | 0x7d32d1
+  lime               | 0x92d40f
+  brown              | 0x9c5a1a
+  teal               | 0x00807f
+  pink               | 0xff82ae
+  claret             | 0x96104a
+  mint               | 0x25dba0
+  olive              | 0x7d8200
+  lilac              | 0xa58cff
 }
 
 const clearest_routes = 8
@@ -122,7 +140,7 @@ pub fn Colony.new(seed: u64, head_count: HeadCount) -> Colony {
 
   var rng = random.new(seed)
   cast = rng.sample(names, head_count)
-  routes = rng.sample(Route.all[..max(head_count, clearest_routes)], head_count)
+  colors = rng.sample(NamedColor.all[..max(head_count, clearest_routes)], head_count)
   excuses = cast_excuses(head_count, edit rng)
   hats = rng.sample(Headwear.all, Headwear.all.size)
 
@@ -132,18 +150,21 @@ pub fn Colony.new(seed: u64, head_count: HeadCount) -> Colony {
   }
 
   prove every b in 0..head_count {
-    every a in 0..b { routes[a] != routes[b] }
+    every a in 0..b { colors[a] != colors[b] }
   }
 
   var penguins = List<Penguin>()
   for bird in 0..head_count {
     invariant penguins.size == bird
     invariant every at, penguin in penguins {
-      penguin.name == cast[at] and penguin.route == routes[at] and penguin.excuse == excuses[at]
+      penguin.name == cast[at]
+        and penguin.route == :named(colors[at])
+        and penguin.excuse == excuses[at]
     }
 
     build = random_build(hats[bird % hats.size], edit rng)
-    penguins.push(Penguin { name: cast[bird], route: routes[bird], excuse: excuses[bird], build })
+    route = Route.named(colors[bird])
+    penguins.push(Penguin { name: cast[bird], route, excuse: excuses[bird], build })
   }
 
   timetable = Timetable.shuffled(head_count, edit rng)
@@ -186,7 +207,7 @@ pub fn Colony.recast(self, roles: [Role]) -> Colony {
   routes = casting.share_out(
     @penguins.map(penguin => penguin.route),
     all_roles.map(role => role.route),
-    route => route,
+    route => route.color(),
   )
   excuses = casting.share_out(
     @penguins.map(penguin => penguin.excuse),
@@ -195,7 +216,7 @@ pub fn Colony.recast(self, roles: [Role]) -> Colony {
   )
 
   prove cast.all_distinct(name => name.lower_ascii())
-  prove routes.all_distinct(route => route)
+  prove routes.all_distinct(route => route.color())
   prove excuses.all_distinct(excuse => excuse)
 
   penguins = List.filled_by(@penguins.size, bird => {
@@ -219,7 +240,7 @@ spec fn keeps_the_rest(was: Penguin, now: Penguin, own: Role, roles: [Role]) -> 
     role.name is some(name) and name.lower_ascii() == was.name.lower_ascii()
   }
 
-  is_route_taken = any role in roles { role.route == was.route }
+  is_route_taken = any role in roles { role.route?.color() == was.route.color() }
   is_excuse_taken = any role in roles { role.excuse == was.excuse }
   (own.name is not none or is_name_taken or now.name == was.name)
     and (own.route is not none or is_route_taken or now.route == was.route)

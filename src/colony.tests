@@ -3,7 +3,7 @@ import crc { crc32 }
 test "no two penguins share a name, a color or an excuse" (seed: u64, head_count: HeadCount) {
   penguins = Colony(seed, head_count).penguins
   expect Set.of(penguins.map(penguin => penguin.name)).size == head_count
-  expect Set.of(penguins.map(penguin => penguin.route.color)).size == head_count
+  expect Set.of(penguins.map(penguin => penguin.route.color())).size == head_count
   expect Set.of(penguins.map(penguin => penguin.excuse.description)).size == head_count
 }
 
@@ -32,7 +32,8 @@ fn roll_call(colony: Colony) -> Text {
   var lines = colony.penguins.map(penguin => {
     Build { half_width, half_height, head_radius, beak_length, headwear } = penguin.build
     size = "{half_width} {half_height} {head_radius} {beak_length}"
-    "{penguin.name} {penguin.route} {penguin.route.color.hex(6)} {penguin.excuse} {headwear} {size}"
+    color = "{penguin.route.spelling()} {penguin.route.color().hex(6)}"
+    "{penguin.name} {color} {penguin.excuse} {headwear} {size}"
   })
 
   for stop, lineup in colony.timetable.stops { lines.push("{lineup} {colony.station_names[stop]}") }
@@ -90,7 +91,7 @@ test "open roles leave the plain colony as it is" (seed: u64, head_count: HeadCo
 // Compare this with the plain colony above.
 test "a role takes its name, color and excuse from whoever had them, and stations follow" {
   roles = [
-    Role { name: "WILF", route: :red, excuse: :tea },
+    Role { name: "WILF", route: :named(:red), excuse: :tea },
     Role { excuse: :moonwalk, headwear: :tuft },
   ]
   expect roll_call(Colony(7, 3).recast(roles)) == """
@@ -107,4 +108,21 @@ test "a role takes its name, color and excuse from whoever had them, and station
     [2, 1, 0] Footing Broadway
     [1, 2, 0] Upper Qualm
     """
+}
+
+// Seed 7's three birds are plainly violet, red (e32630) and blue (1660e0).
+fn colors_after(routes: [Route?]) -> Text {
+  cast = Colony(7, 3).recast(routes.map(route => Role { route }))
+  cast.penguins.map(penguin => penguin.route.spelling()).join(" ")
+}
+
+// A code that's exactly a bird's plain color takes it away, as the word would.
+test colors_after {
+  [:code(0x00205b)]                        => "#00205b red blue"
+  [:code(0), none, :code(0xffffff)]        => "#000000 red #ffffff"
+  [:code(0xe32631)]                        => "#e32631 red blue"
+  [:code(0xe32630)]                        => "#e32630 violet blue"
+  [none, :code(0xe32630)]                  => "violet #e32630 blue"
+  [:code(0x7d32d1), none, :named(:red)]    => "#7d32d1 blue red"
+  [:code(0x00205b), none, :code(0xe32630)] => "#00205b violet #e32630"
 }

@@ -57,7 +57,7 @@ fn save(pictures: [Picture], folder: Path) {
 
 fn print_summary(colony: Colony, pictures: [Picture], names_the_diver: Bool) {
   for penguin in colony.penguins {
-    Console.print("{penguin.name}, in {penguin.route.name}, {penguin.excuse.description}")
+    Console.print("{penguin.name}, in {penguin.route.spelling()}, {penguin.excuse.description}")
   }
 
   if names_the_diver {

@@ -1,6 +1,6 @@
 // These tests run the real main on a simulated machine.
 import server/scenarios { main_host, read_file, read_file_bytes, run_command, write_file }
-import ./colony { Excuse, Headwear, Route }
+import ./colony { Excuse, Headwear, NamedColor }
 
 fn with_tool(scene: fn()) { scenarios.run(main, autostart: false, scene) }
 
@@ -299,7 +299,7 @@ test "a cast that's missing, a folder or not UTF-8 is refused" with scenarios {
 test "the help lists every word that a cast can use" with scenarios {
   with_tool(() => {
     help = run_command("--help").stdout.words().list().join(" ")
-    expect help.contains("Colors: {Route.all.map(route => route.name).join(", ")} ")
+    expect help.contains("Colors: {NamedColor.all.map(color => color.name).join(", ")} ")
     expect help.contains("Excuses: {Excuse.all.map(excuse => excuse.word).join(", ")} ")
     expect help.contains("Headwear: {Headwear.all.map(headwear => headwear.word).join(", ")} ")
   })

@@ -11,7 +11,7 @@ fn penguin_of(excuse: Excuse, headwear: Headwear, is_wide: Bool, is_tall: Bool) 
     headwear,
   }
 
-  Penguin { name: "Test", route: :red, excuse, build }
+  Penguin { name: "Test", route: :named(:red), excuse, build }
 }
 
 fn has_clear_border(sprite: Canvas) -> Bool {

@@ -20,7 +20,7 @@ pub fn draw(colony: Colony, atlas: Atlas) -> Text {
   var body = svg.definitions(grid.cells, atlas)
   for bird, penguin in colony.penguins {
     top = heading_height + 10 + bird * bird_height
-    color = penguin.route.color
+    color = penguin.route.color()
     body.add("<path fill='{hex(color)}' d='M{margin} {top + baseline}h{name_room}v3H{margin}z'/>\n")
     body.add(fitted_label(penguin.name, margin, top + baseline - 6, :title, name_room))
     body.add(label(penguin.excuse.description, margin, top + baseline + 13, :note))

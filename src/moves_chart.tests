@@ -26,7 +26,7 @@ test "each bird's poses stand in order on its own color, level with its own name
     beside = writing.filter(each => each.x < first.x and first.y < each.y < first.y + 56.0)
     expect beside.map(each => each.words) == [penguin.name, penguin.excuse.description]
     underline = rails.filter(rail => rail.x < first.x and rail.y == first.y + 38.0)
-    expect underline.map(rail => rail.color) == [penguin.route.color]
+    expect underline.map(rail => rail.color) == [penguin.route.color()]
 
     for move in Move.all {
       poses = tags(source, "use href='#bird{bird}-{move}-").map(tag => spot_of(tag))
@@ -34,7 +34,7 @@ test "each bird's poses stand in order on its own color, level with its own name
       expect poses.map(pose => (pose.x - start.x, pose.y - start.y))
         == [(0.0, 0.0), (40.0, 0.0), (80.0, 0.0), (120.0, 0.0)]
       under = rails.filter(rail => rail.x == start.x and rail.y == start.y + 38.0)
-      expect under.map(rail => rail.color) == [penguin.route.color]
+      expect under.map(rail => rail.color) == [penguin.route.color()]
       caption = writing.filter(each => each.x == start.x and 40.0 < each.y - start.y < 56.0)
       expect caption.map(each => each.words) == [move.name]
     }

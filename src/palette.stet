@@ -18,7 +18,7 @@ pub const ice_outline: Color = 0x94bfd8
 
 pub const paper: Color = 0xf3f8fa
 
-// No sprite uses this, so it can be keyed out of a PPM sheet.
+// No sprite uses this unless a cast gives it as a code, so it can be keyed out of a PPM sheet.
 pub const sky: Color = 0xe4f2f7
 
 // The same color, with a quarter less light.

@@ -91,7 +91,7 @@ pub fn draw(penguin: Penguin, pose: Pose) -> Canvas {
   shoulders = build.half_height - 4.5
   front_arm = Axes(body.spot(build.half_width - 2.0, shoulders), pose.lean - pose.front_flipper)
   back_arm = Axes(body.spot(3.0 - build.half_width, shoulders), pose.lean - pose.back_flipper)
-  route = penguin.route.color
+  route = penguin.route.color()
 
   var sprite = Canvas(sprite_size, sprite_size)
   fill(edit sprite, front_arm, spot => flipper(spot, palette.ink))

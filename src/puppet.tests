@@ -10,7 +10,7 @@ test "a standing penguin has its feet on the baseline, and wears its color" (see
   penguin = Colony(seed, 2).penguins[0]
   sprite = draw(penguin, Pose {})
   expect rows_with(sprite, palette.beak).last() == baseline - 1
-  expect rows_with(sprite, penguin.route.color).size >= 7
+  expect rows_with(sprite, penguin.route.color()).size >= 7
 }
 
 test "a penguin that turns around is its own mirror image" (seed: u64) {

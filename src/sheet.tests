@@ -1,5 +1,5 @@
 import crc { crc32 }
-import ./colony { Route }
+import ./colony { NamedColor, Route }
 import ./ending
 
 fn cut_out(page: Canvas, left: Int, top: Int, size: Size) -> Canvas {
@@ -30,7 +30,7 @@ fn routes_worn(sprite: Canvas) -> List<Route> {
     }
   }
 
-  Route.all.filter(route => colors.has(route.color))
+  NamedColor.all.filter(named => colors.has(named.color)).map(named => Route.named(named))
 }
 
 test "in every pose, each of 16 birds wears its own color and nobody else's" {

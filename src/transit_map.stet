@@ -122,7 +122,7 @@ fn Column.track(self, bird: Int) -> List<Point> {
 
 fn loop_lines(colony: Colony, main: Column) -> Html {
   var drawn = List<Html>()
-  for bird, penguin in colony.penguins { drawn.push(line(main.track(bird), penguin.route.color)) }
+  for bird, penguin in colony.penguins { drawn.push(line(main.track(bird), penguin.route.color())) }
   Html.join(drawn)
 }
 
@@ -132,7 +132,7 @@ fn branch_lines(colony: Colony, main: Column, branch: Column) -> Html {
   var drawn = List<Html>()
   for bird, penguin in colony.penguins {
     if bird != diver {
-      drawn.push(hollow_line(branch.track(bird), penguin.route.color))
+      drawn.push(hollow_line(branch.track(bird), penguin.route.color()))
     }
   }
 
@@ -147,7 +147,7 @@ fn branch_lines(colony: Colony, main: Column, branch: Column) -> Html {
   ]
 
   end = Point { x: track[track.size - 1].x, y: branch.bottom() + terminus_depth }
-  color = colony.penguins[diver].route.color
+  color = colony.penguins[diver].route.color()
   drawn.push("""
     <path stroke='{hex(palette.white)}' stroke-width='8' d='M{end.x} {branch.bottom()}V{end.y}m-12 0h24'/>
     {hollow_line(junction[..] + track + [end], color)}
@@ -185,7 +185,7 @@ fn ticks(colony: Colony, column: Column) -> Html {
       outline.add("M{column.corner.x + x - 2} {column.top(row) + ice_level + 7}h8v3h-8z")
     }
 
-    drawn.push("<path fill='{hex(penguin.route.color)}' d='{outline}'/>\n")
+    drawn.push("<path fill='{hex(penguin.route.color())}' d='{outline}'/>\n")
   }
 
   Html.join(drawn)
@@ -247,7 +247,7 @@ fn key(colony: Colony, corner: Point) -> Html {
   for bird, penguin in colony.penguins {
     x = corner.x + bird / per_column * column_width
     y = corner.y + 24 + bird % per_column * entry_height
-    drawn.add("<path fill='{hex(penguin.route.color)}' d='M{x} {y - 5}h16v{line_width}h-16z'/>\n")
+    drawn.add("<path fill='{hex(penguin.route.color())}' d='M{x} {y - 5}h16v{line_width}h-16z'/>\n")
     drawn.add(fitted_label("{penguin.name} line", x + 21, y, :name, room: column_width - 26))
     drawn.add(label(penguin.excuse.description, x + 21, y + 9, :note))
   }

@@ -34,7 +34,7 @@ fn footprints(source: Str, bird: Int) -> List<Spot> {
 
 // The bird's line on the branch, and then its line on the loop.
 fn lines_of(source: Str, colony: Colony, bird: Int) -> List<List<Spot>> {
-  color = "#{colony.penguins[bird].route.color.hex(6)}"
+  color = "#{colony.penguins[bird].route.color().hex(6)}"
   own = tags(source, "polyline class='line'").filter(tag => attribute(tag, "stroke") == color)
   own.map(tag => corners(tag))
 }
@@ -111,7 +111,7 @@ test "one branch line leaves the loop and ends in the sea" (
     if left < end.x < right and top < end.y < bottom {
       divers += 1
       expect bird == diver
-      bar = tags(source, "path stroke='#{colony.penguins[bird].route.color.hex(6)}'")
+      bar = tags(source, "path stroke='#{colony.penguins[bird].route.color().hex(6)}'")
       expect bar.map(tag => copy attribute(tag, "d")) == ["M{end.x - 10.0} {end.y}h20"]
       expect x_at(main, branch[0].y) == branch[0].x
       expect feet[1].x == feet[0].x
@@ -153,7 +153,7 @@ test "the key gives each line's color the name and the excuse of the bird that i
   swatches = marks(source).filter(mark => mark.outline.ends_with("h16v4h-16z"))
   expect swatches.size == colony.penguins.size
   for penguin in colony.penguins {
-    [swatch] = swatches.filter(mark => mark.color == penguin.route.color) else {
+    [swatch] = swatches.filter(mark => mark.color == penguin.route.color()) else {
       panic("each line is in the key once")
     }
 
@@ -227,7 +227,7 @@ test "there's a tick in a bird's color under it wherever it's on the ice" {
     feet = footprints(source, bird)
     on_ice = if bird == diver { feet[..feet.size - 2] } else { feet[..] }
     own = marks(source).filter(mark => {
-      mark.color == penguin.route.color and mark.outline.ends_with("h8v3h-8z")
+      mark.color == penguin.route.color() and mark.outline.ends_with("h8v3h-8z")
     })
 
     expect own.map(mark => mark.outline).join("")

@@ -32,7 +32,7 @@ fn touches_a_side(sprite: Canvas) -> Bool {
 fn misfits(build: Build) -> List<Text> {
   var found = List<Text>()
   for excuse in Excuse.all {
-    penguin = Penguin { name: "Test", route: :red, excuse, build }
+    penguin = Penguin { name: "Test", route: :named(:red), excuse, build }
     for move in Move.all {
       is_shared = move is not :excuse | :getaway
       if is_shared and excuse != :bow { continue }
