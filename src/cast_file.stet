@@ -1,6 +1,6 @@
 // A cast as text, with a line for each bird in turn order: name, color, excuse, headwear.
 import unicode
-import ./colony { Excuse, Headwear, NamedColor, Penguin, Role, Route }
+import ./colony { ColorCode, Excuse, Headwear, NamedColor, Penguin, Role, Route }
 import ./timetable { HeadCount }
 
 const max_name_length = 20  // in code points
@@ -95,7 +95,15 @@ fn parse_name(name: Str) -> Text? {
 }
 
 fn parse_route(word: Str) -> Route? {
+  if parse_code(word) is some(code) { return :code(code) }
   Route.named(try parse_word(word, :color, NamedColor.all, color => color.name))
+}
+
+// Reads # and exactly six hex digits, as in #00205b.
+fn parse_code(word: Str) -> ColorCode? {
+  digits = try word.strip_prefix("#")
+  if digits.size != 6 { return none }
+  ColorCode(try digits.parse_digits(16))
 }
 
 fn parse_word<T: Copy>(word: Str, field: Field, choices: [T], spelling: fn(T) -> Text) -> T? {

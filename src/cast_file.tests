@@ -24,6 +24,21 @@ test "only A to Z match a to z, and headwear may repeat" {
   expect parse("Zoë,,,cap\nZOË,,,cap", 2).size == 2
 }
 
+test "a color may be a code, in capitals or small letters, among color words" {
+  expect parse("Ann, #00205B, tea\n,red\n,\t#FfB81c \n,#000000\n,#ffffff", 5) == [
+    Role { name: "Ann", route: :code(0x00205b), excuse: :tea },
+    Role { route: :named(:red) },
+    Role { route: :code(0xffb81c) },
+    Role { route: :code(0) },
+    Role { route: :code(0xffffff) },
+  ]
+}
+
+test "a name that looks like a code is only a name" {
+  expect parse("#FF0000\n#1, #ff0000", 2)
+    == [Role { name: "#FF0000" }, Role { name: "#1", route: :code(0xff0000) }]
+}
+
 fn mistake(text: Str) -> (Int, Problem)? {
   _ = parse(text, 3) catch e { return (e.line_number, e.problem) }
   none
@@ -47,9 +62,45 @@ test mistake {
   ",,,bobble_hat"                     => (1, :unknown(:headwear, "bobble_hat"))
   "Zoë\nBen\n zOë"                    => (3, :repeated(:name))
   "Ann, teal\n\nBen, Teal\nCy, mauve" => (3, :repeated(:color))
+  ",#00205b\n,#00205B"                => (2, :repeated(:color))
+  ",red\n,#E32630"                    => (2, :repeated(:color))
+  ",#00807f\n\n,teal"                 => (3, :repeated(:color))
+  ",red\n,#e32631"                    => none
+  ",,#00205b"                         => (1, :unknown(:excuse, "#00205b"))
+  ",,,#00205b"                        => (1, :unknown(:headwear, "#00205b"))
   ",,nap\r\n\r\n,,NAP"                => (3, :repeated(:excuse))
   "a\nb\nc\n\n,\nb"                   => (5, :too_many_birds(3))
   "a\nb\nc\n\n"                       => none
+}
+
+test "whatever is nearly a code is an unknown color" {
+  word = each(
+    "#",
+    "#fc0",
+    "#0205b",
+    "#000205b",
+    "#00205b80",
+    "00205b",
+    "000205b",
+    "0x00205b",
+    "##0205b",
+    "##00205b",
+    "#+0205b",
+    "#-00000",
+    "+#00205b",
+    "#0x205b",
+    "#00_05b",
+    "# 0205b",
+    "# 00205b",
+    "#00205g",
+    "#0205é",
+    "#００",
+    "＃00205b",
+    "#00205b\u{a0}",
+    "#violet",
+  )
+
+  expect mistake("\nAnn, {word}") == (2, :unknown(:color, word))
 }
 
 // Names that a file could lose part of, or that a plain colony may have too.
@@ -66,20 +117,15 @@ const awkward_names: List<Text> = [
   "\u{fffe}",
 ]
 
-data Line { name: u8?, color: NamedColor?, excuse: Excuse?, headwear: Headwear? }
+data Line { name: u8?, route: Route?, excuse: Excuse?, headwear: Headwear? }
 
 fn Line.role(self) -> Role {
   name = @name.map(nth => awkward_names[Int(nth) % awkward_names.size])
-  Role {
-    name,
-    route: @color.map(color => Route.named(color)),
-    excuse: @excuse,
-    headwear: @headwear,
-  }
+  Role { name, route: @route, excuse: @excuse, headwear: @headwear }
 }
 
 fn Line.text(self) -> Text {
-  words = "{@color?.name else ""},{@excuse?.word else ""},{@headwear?.word else ""}"
+  words = "{@route?.spelling() else ""},{@excuse?.word else ""},{@headwear?.word else ""}"
   " {@role().name else ""},{words}\n"
 }
 
@@ -99,6 +145,19 @@ test "a file is obeyed, and the printed cast gives the same colony" (
   plain = Colony(seed, head_count)
   cast = plain.recast(roles)
   expect plain.recast(parse(write(cast.penguins), head_count)) == cast
+}
+
+test "a code for a named color takes it from the same birds as the word does" (
+  seed: u64,
+  head_count: HeadCount,
+  named: NamedColor,
+) {
+  plain = Colony(seed, head_count)
+  by_word = plain.recast(parse(",\n,{named.name}", head_count))
+  by_code = plain.recast(parse(",\n,#{named.color.hex(6)}", head_count))
+  expect by_code.penguins.map(penguin => penguin.route.color())
+    == by_word.penguins.map(penguin => penguin.route.color())
+  expect plain.recast(parse(write(by_code.penguins), head_count)) == by_code
 }
 
 test "a first name that begins like a byte-order mark is read back whole" {

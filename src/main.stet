@@ -17,6 +17,7 @@ import ./timetable { HeadCount }
 //
 // Colors: red, blue, green, gold, magenta, orange, cyan, violet, lime, brown, teal,
 // pink, claret, mint, olive, lilac
+// A color may also be a code of # and six hex digits, as in: Ann, #00205b, tea
 //
 // Excuses: moonwalk, bow, feet, phone, nap, newspaper, whale, faint, sneeze, parcel,
 // balloon, umbrella, tea, broom, camera, warmup

@@ -304,3 +304,80 @@ test "the help lists every word that a cast can use" with scenarios {
     expect help.contains("Headwear: {Headwear.all.map(headwear => headwear.word).join(", ")} ")
   })
 }
+
+test "the help shows a code that a cast can use" with scenarios {
+  with_tool(() => {
+    example = "Ann, #00205b, tea"
+    expect run_command("--help").stdout.contains(example)
+    expect cast_file.parse(example, 2)[0].route == :code(0x00205b)
+  })
+}
+
+test "--print-cast prints a code in small letters, and fills open fields as ever" with scenarios {
+  with_tool(() => {
+    (arguments, cast, printed) = each(
+      (
+        "7 3",
+        "Ann, #00205B, tea\nBen,\t#FfB81c \n",
+        "Ann, #00205b, tea, bobble\nBen, #ffb81c, bow, cap\nWilf, blue, moonwalk, tuft\n",
+      ),
+      (
+        "7 3",
+        ", #5c068c\n,\n, red\n",
+        "Sven, #5c068c, feet, bobble\nHattie, violet, bow, cap\nWilf, red, moonwalk, tuft\n",
+      ),
+      (
+        "1 2 --diver '#FF0000'",
+        "#1, #000000\n#ff0000\n",
+        "#1, #000000, bow, tuft\n#ff0000, gold, feet, cap\n",
+      ),
+    )
+
+    write_file("cast.txt", cast)
+    run = run_command("{arguments} --cast cast.txt --print-cast")
+    expect (run.exit_code, run.stdout, run.stderr) == (0, printed, "")
+  })
+}
+
+test "the summary gives a code in small letters" with scenarios {
+  with_tool(() => {
+    write_file("cast.txt", "Ann, #00205B, tea\nBen, green\nCy, #c8102e\n")
+    run = run_command("7 3 --cast cast.txt --diver cy")
+    expect (run.exit_code, run.stderr) == (0, "")
+    expect run.stdout == """
+      Ann, in #00205b, can't swim so soon after tea
+      Ben, in green, bows the next bird forward
+      Cy, in #c8102e, moonwalks
+      Cy dives from stop 8
+
+      map.svg           who slipped behind whom
+      moves.svg         every bird's moves
+      loop.svg          the shuffle, animated
+      ending.svg        the other ending, animated
+      moves-clean.svg   32 x 3 cells of 40 x 40
+      moves-clean.ppm   32 x 3 cells of 40 x 40
+      map-clean.svg     1 x 14 cells of 175 x 54
+      map-clean.ppm     1 x 14 cells of 175 x 54
+      loop-clean.svg    12 x 9 cells of 175 x 54
+      loop-clean.ppm    12 x 9 cells of 175 x 54
+      ending-clean.svg  12 x 4 cells of 175 x 54
+      ending-clean.ppm  12 x 4 cells of 175 x 54
+
+      """
+  })
+}
+
+test "a malformed code is refused by its line, as an unknown color" with scenarios {
+  with_tool(() => {
+    (arguments, cast, line, word) = each(
+      ("7 3", "Ann, #00205b\n\nBen, #fc0\n", 3, "#fc0"),
+      ("7 3 --print-cast", "Ann, 00205b\n", 1, "00205b"),
+      ("7 3 --print-cast", "Ann, teal\nBen, #+0205b\n", 2, "#+0205b"),
+      ("1 2", "Ann, #00205b80\n", 1, "#00205b80"),
+    )
+
+    write_file("cast.txt", cast)
+    expect refusal("{arguments} --cast cast.txt")
+      == "penguins: --cast: line {line}: unknown color \"{word}\" (see --help)\n"
+  })
+}
