@@ -95,6 +95,13 @@ fn parse_name(name: Str) -> Text? {
 }
 
 fn parse_route(word: Str) -> Route? {
+  // The field is read as a code just when it is one, and then as exactly that color.
+  claim if is_code(word) {
+    succeeds and result is some(:code(code)) and code == value_of_digits(word.bytes[1..], 16)
+  } else {
+    fails or result is not some(:code(_))
+  }
+
   if parse_code(word) is some(code) { return :code(code) }
   Route.named(try parse_word(word, :color, NamedColor.all, color => color.name))
 }
@@ -104,6 +111,12 @@ fn parse_code(word: Str) -> ColorCode? {
   digits = try word.strip_prefix("#")
   if digits.size != 6 { return none }
   ColorCode(try digits.parse_digits(16))
+}
+
+spec fn is_code(word: [u8]) -> Bool {
+  word.size == 7
+    and word[0] == '#'
+    and every digit in word[1..] { digit is '0'..='9' | 'a'..='f' | 'A'..='F' }
 }
 
 fn parse_word<T: Copy>(word: Str, field: Field, choices: [T], spelling: fn(T) -> Text) -> T? {

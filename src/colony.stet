@@ -138,6 +138,9 @@ const names: List<Text> = [
 pub fn Colony.new(seed: u64, head_count: HeadCount) -> Colony {
   claim result.seed == seed and result.penguins.size == head_count and result.diver == 0
 
+  // A seed alone never gives a code.
+  claim every penguin in result.penguins { penguin.route is :named(_) }
+
   var rng = random.new(seed)
   cast = rng.sample(names, head_count)
   colors = rng.sample(NamedColor.all[..max(head_count, clearest_routes)], head_count)
@@ -181,6 +184,13 @@ pub fn Colony.recast(self, roles: [Role]) -> Colony {
   // An open field stays as it was, unless a role gives that value to another bird.
   claim every bird, penguin in result.penguins {
     keeps_the_rest(@penguins[bird], penguin, roles.get(bird) else Role {}, roles)
+  }
+
+  // An open color is never made into a code, even if another bird's code has taken it.
+  claim if every penguin in @penguins { penguin.route is :named(_) } {
+    every bird, penguin in result.penguins {
+      penguin.route is :named(_) or roles.get(bird)?.route == penguin.route
+    }
   }
 
   // Nobody moves, and nobody's body changes.
