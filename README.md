@@ -20,7 +20,8 @@ browser first.
 | `loop-clean`, `ending-clean` | Every frame, in reading order, at 130 ms each. Each row of 12 begins with a frame that's on the map. To play the ending, cut to it in place of the loop's row for the fork, which is the second unless you choose a diver. |
 
 Each clean sheet comes as SVG and as PPM, with no lines, margins or gaps, and the program prints its
-cell size. The SVG is transparent. The PPM has `#e4f2f7` behind it, which no sprite uses.
+cell size. The SVG is transparent. The PPM has `#e4f2f7` behind it, which no sprite uses unless
+you give a bird that very code.
 
 ## Casting your own colony
 
@@ -33,10 +34,16 @@ A cast is UTF-8 text with a line for each bird, in turn order: `name, color, exc
     Dot, , tea
     ,
     , red, moonwalk, crest
+    Ann, #00205b
 
 A name has up to 20 code points, with no commas or control characters, and is set smaller on the
 posters if it has to be. `--help` lists the other words. In names and words, A to Z match a to z.
 Spaces around fields, blank lines, Windows line ends and a leading byte-order mark are ignored.
+
+A color is one of 16 words, or a code: `#` and exactly six hex digits for red, green and blue, in
+capitals or small letters. It's printed in small letters. The bird and its line are exactly that
+color, so it's up to you to choose one that shows up. A code that's exactly one of the 16, as
+`#e32630` is red, counts as that color, and two birds can't both have it.
 
 A field that's empty or left off is open, as are the birds after the last line. It keeps its value
 in the plain colony, which the seed and the count give alone, unless the file gives that name, color
@@ -54,11 +61,16 @@ bird beyond the head count.
 ## What's proved
 For every seed, head count, cast and diver:
 - **The cast.** No two penguins share a name, a color or an excuse, even if A to Z are taken as a to
-  z, and each bird's sprites are drawn from that penguin and its own excuse.
+  z and a word is taken as its code, and each bird's sprites are drawn from that penguin and its own
+  excuse.
 - **Your own cast.** Whatever was read from the file is obeyed, and an open field keeps its plain
   value unless another bird was given it. Nobody's body or place at any stop changes. The station in
   the middle of a turn is the one for that bird's final excuse, and the others keep their names.
-  Reading the file, and which spare value goes to a bird who lost out, are only tested.
+  Reading the file, apart from a code, and which spare value goes to a bird who lost out, are only
+  tested.
+- **Codes.** A color field is read as a code just when it's `#` and six hex digits, and then as the
+  number that they spell. A bird has a code only if that was read for it, and never from the seed.
+  Cutting a line into fields, printing a code and painting with it are only tested.
 - **The diver.** A name is refused just when nobody has it. Otherwise that bird becomes the diver,
   and nothing else about the colony changes.
 - **The shuffle.** At each stop, every bird has a place to itself. Before the next it stays put or
@@ -95,9 +107,13 @@ file. They take the places and the brink of the ice from src/stage.stet, rely on
 - **Saved seeds.** Four seeds give the colonies that they always have, at every head count, and one
   more is written out in full. Two runs with the same seed save the same files. Six runs without
   the casting options match checksums of all that they printed and saved before there were any.
+  Two runs with a cast of color words match checksums from before there were codes.
 - **The cast file.** How it's read, each refusal and its line, the words in the help, and who gets
   which spare value. A printed cast, fed back, gives the same colony and the same files. Refusals
   and `--print-cast` make no folder.
+- **Wearing a code.** With 16 birds in codes, all 12 pictures are the ones that color words give,
+  with each color and its shade repainted and nothing else changed. The codes include black, white
+  and the colors of the backgrounds.
 - **Names on the posters.** Each is written as it was given, and a long one is held to a length that
   ends before the next sprite, the key's next column and the side of the page. No test sets them in
   a font. A short name in Latin letters relies on estimated widths, and any other on the viewer
