@@ -216,6 +216,8 @@ pub proof fn nobody_slips_past_between_stops(timetable: Timetable, at: Int, a: I
   }
 
   spec (stop, tick) = (at / frames_per_stop, at % frames_per_stop)
+
+  // Each frame that's compared is found by its stop and its tick.
   prove frames[last] == frame(timetable, stop, 0)
   prove frames[at] == frame(timetable, stop, tick)
 
