@@ -59,49 +59,51 @@ four fields, a bad name, an unknown word, a name, color or excuse that an earlie
 bird beyond the head count.
 
 ## What's proved
+The proofs are about what the program works out: who is in the colony, and each bird's place and
+pose in each frame. Turning that into pictures and printed text is only tested. That includes what
+a sprite looks like, what color is painted, and which frames and lines go in which picture.
+
 For every seed, head count, cast and diver:
-- **The cast.** No two penguins share a name, a color or an excuse, even if A to Z are taken as a to
-  z and a word is taken as its code, and each bird's sprites are drawn from that penguin and its own
-  excuse.
+- **The cast.** No two penguins share a name, a color or an excuse. `Dot` and `dot` count as one
+  name, and `red` and `#e32630` as one color. Each bird's sprites are drawn from that penguin and
+  its own excuse.
 - **Your own cast.** Whatever was read from the file is obeyed, and an open field keeps its plain
   value unless another bird was given it. Nobody's body or place at any stop changes. The station in
-  the middle of a turn is the one for that bird's final excuse, and the others keep their names.
-  Reading the file, apart from a code, and which spare value goes to a bird who lost out, are only
-  tested.
-- **Codes.** A color field is read as a code just when it's `#` and six hex digits, and then as the
-  number that they spell. A bird has a code only if that was read for it, and never from the seed.
-  Cutting a line into fields, printing a code and painting with it are only tested.
-- **The diver.** A name is refused just when nobody has it. Otherwise that bird becomes the diver,
-  and nothing else about the colony changes.
-- **The shuffle.** At each stop, every bird has a place to itself. Before the next it stays put or
-  swaps with the bird beside it, and the last stop leads to the first in the same way. At a stop's
-  first frame each is exactly in its place. In no frame is one off the ice, or at the same spot as
-  another.
-- **The edge.** Every bird is at the edge for three stops. In the loop's frames, it stands there for
-  exactly 28, and is the nearest to the sea for an equal share of them all. It peeks, makes its
-  excuse and then its getaway.
-- **The seam.** From each frame to the next, and from the last to the first alike, no bird moves
-  more than three pixels, and the sea goes to its next phase on every third frame. Each move but
-  waiting runs from its first pose to its last, and none is skipped or held for more than three
-  frames. A waiting bird's poses come round at the same times between any two stops.
+  the middle of a turn is named for that bird's final excuse, and the others keep their names.
+  Cutting the file into fields, reading its names and words, which files are refused, and which
+  spare value goes to a bird who lost out are only tested.
+- **Codes.** A color field is read as a code if it's `#` and six hex digits, and never otherwise.
+  The code is the number that those digits spell. A bird has a code only if one was read for it, so
+  the seed never gives one.
+- **The diver.** A name is refused if nobody has it, and never otherwise. The bird with that name
+  becomes the diver, and nothing else about the colony changes.
+- **The shuffle.** At each stop, every bird stands exactly in a place of its own. Before the next it
+  stays put or swaps with the bird beside it, and the last stop leads to the first in the same way.
+  In no frame of the loop is a bird off the ice, or at the same spot as another.
+- **The edge.** Every bird is at the edge for three stops. It stands there for exactly 28 of the
+  loop's frames, and is the nearest to the sea for as many frames as any other bird. It peeks, makes
+  its excuse and then its getaway.
+- **The seam.** The loop's last frame leads into its first as any frame leads into the next. No bird
+  moves more than three pixels a frame, and the waves move on every third frame. Each move but
+  waiting runs from its first pose to its last, with none skipped or held for more than three
+  frames. A waiting bird keeps the same rhythm between any two stops.
 - **The other ending.** Its first four frames are the loop's, from the middle stop of the diver's
-  turn, and its sea keeps the loop's beat. Then all but the diver step back one place by their
-  getaways, in step, and stay there on the ice, waiting or peeking. The diver is left at the edge,
-  only ever moves out to sea, by at most eight pixels a frame, and ends up swimming. It's on the ice
-  up to the brink, and beyond that it's diving or swimming.
-- **The map.** Its rows are the loop's and the ending's own frames, one in every 12. The track
-  that's worked out for a bird passes through its place in every row, at the level of the ice.
-  That's at its feet, except for the swimmer, whose line into the sea is only tested. A track runs
-  only straight down or at 45 degrees. The swaps found between two frames are just the pairs that
-  changed order, and two birds that are in the same order at one stop and the next keep it in every
-  frame between.
-- **The sheets of frames.** Each cell lists its own frame's ledge and every one of its birds, in
-  that frame's poses and places, and nothing else. No bird's square is across the side of its cell.
+  turn, and its waves keep the loop's beat. Then all but the diver step back one place together, by
+  their getaways, and stay there on the ice, waiting or peeking. The diver is left at the edge,
+  never moves inland, goes at most eight pixels further out in a frame, and ends up swimming. It's
+  on the ice up to the brink, and beyond that it's diving or swimming.
+- **The map's frames.** They're every 12th frame of the loop and of the ending. Showing only these
+  hides no swap in the loop: two birds who are in the same order at one stop and the next keep that
+  order in between.
+- **The map's lines.** Each passes through its bird's place in every row, at the level of the ice,
+  and runs only straight down or at 45 degrees. The swaps found between two rows are exactly the
+  pairs that changed order. Putting a ring at each swap is only tested, and so are the two ends of
+  the branch: its link across the page from the loop, and its run down into the sea.
+- **The sheets of frames.** Each cell has its own frame's ledge and all of its birds, in that
+  frame's poses and places, and nothing else. Each bird's 40 x 40 square is wholly inside the cell.
 
-The proofs stop at positions, poses and lists of what goes where. They say nothing of what a sprite
-or the ledge looks like, of which frames and tracks are put in which picture, or of the bytes in a
-file. They take the places and the brink of the ice from src/stage.stet, rely on the claims of the
-`random` library, and don't rule out a panic.
+The proofs trust src/stage.stet for where the places and the brink are, and rely on the claims of
+the `random` library. They don't rule out a panic.
 
 ## What's only tested
 - **Saved seeds.** Four seeds give the colonies that they always have, at every head count, and one
