@@ -381,3 +381,43 @@ test "a malformed code is refused by its line, as an unknown color" with scenari
       == "penguins: --cast: line {line}: unknown color \"{word}\" (see --help)\n"
   })
 }
+
+test "the seed gives nobody a color that another bird's code counts as" with scenarios {
+  with_tool(() => {
+    (arguments, cast, printed) = each(
+      (
+        "7 3",
+        "Ann, #da291c\n",
+        "Ann, #da291c, feet, bobble\nHattie, violet, bow, cap\nWilf, blue, moonwalk, tuft\n",
+      ),
+      // This is exactly 70 from blue, and the next is 71.
+      (
+        "7 3",
+        "Ann, #161ae0\n",
+        "Ann, #161ae0, feet, bobble\nHattie, red, bow, cap\nWilf, violet, moonwalk, tuft\n",
+      ),
+      (
+        "7 3",
+        "Ann, #1619e0\n",
+        "Ann, #1619e0, feet, bobble\nHattie, red, bow, cap\nWilf, blue, moonwalk, tuft\n",
+      ),
+      // Zelda loses gold, and passes over red as a spare.
+      (
+        "7 6",
+        ", #ff0000\n, gold\n",
+        "Sven, #ff0000, balloon, tuft\nHattie, gold, bow, bobble\nWilf, magenta, moonwalk, crest\n"
+          + "Zelda, blue, faint, bare\nDot, cyan, phone, cap\nXavier, violet, feet, tuft\n",
+      ),
+      // What the file gives is obeyed, however close.
+      (
+        "7 3",
+        "Ann, #da291c\nBen, red\nCy, #e32631\n",
+        "Ann, #da291c, feet, bobble\nBen, red, bow, cap\nCy, #e32631, moonwalk, tuft\n",
+      ),
+    )
+
+    write_file("cast.txt", cast)
+    run = run_command("{arguments} --cast cast.txt --print-cast")
+    expect (run.exit_code, run.stdout, run.stderr) == (0, printed, "")
+  })
+}
