@@ -2,6 +2,7 @@
 import random
 import ./canvas { Color }
 import ./casting
+import ./palette { squared_distance }
 import ./stations
 import ./timetable { HeadCount, Timetable }
 
@@ -87,6 +88,15 @@ pub table NamedColor | color: Color {
 }
 
 const clearest_routes = 8
+
+// A code counts as the nearest of the 16, if that's at most 70 away. A tie goes to the first.
+spec fn counts_as(code: Color, named: NamedColor) -> Bool {
+  own = squared_distance(code, named.color)
+  own <= 70 * 70 and every other: NamedColor {
+    rival = squared_distance(code, other.color)
+    if Int(other) < Int(named) { own < rival } else { own <= rival }
+  }
+}
 
 // `word` is how a cast file spells it.
 pub table Excuse | word: Str   | description: Str {
@@ -184,6 +194,15 @@ pub fn Colony.recast(self, roles: [Role]) -> Colony {
   // An open field stays as it was, unless a role gives that value to another bird.
   claim every bird, penguin in result.penguins {
     keeps_the_rest(@penguins[bird], penguin, roles.get(bird) else Role {}, roles)
+  }
+
+  // No open color is one that another bird's code counts as.
+  claim every bird, penguin in result.penguins {
+    if roles.get(bird)?.route is none and penguin.route is :named(open) {
+      every role in roles {
+        role.route is not some(:code(code)) or not counts_as(code, open)
+      }
+    }
   }
 
   // An open color is never made into a code, even if another bird's code has taken it.

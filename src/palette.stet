@@ -25,3 +25,19 @@ pub const sky: Color = 0xe4f2f7
 pub fn shaded(color: Color) -> Color { color - ((color >> 2) & 0x3f3f3f) }
 
 expect shaded(0xff8004) == 0xc06003
+
+// Its red, green and blue, each from 0 to 255.
+fn levels(color: Color) -> (Int, Int, Int) {
+  (Int(color) / 0x10000 % 0x100, Int(color) / 0x100 % 0x100, Int(color) % 0x100)
+}
+
+pub fn squared_distance(a: Color, b: Color) -> Int {
+  (one, other) = (levels(a), levels(b))
+  (red, green, blue) = (one.0 - other.0, one.1 - other.1, one.2 - other.2)
+  red * red + green * green + blue * blue
+}
+
+test squared_distance {
+  0x102030, 0x111e34 => 21
+  0x000000, 0xffffff => 195_075
+}
