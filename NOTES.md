@@ -34,6 +34,8 @@
     its line on the map is that color too. A bird has a code only if the cast file gives it one.
 14. A run whose cast has no code prints and saves the same bytes as before there were codes, the
     help aside.
+15. No open color is one that another bird's code counts as: the nearest of the 16, if that's at
+    most 70 away.
 
 ## Other rules
 - A colony has 2 to 16 birds, the map shows only the stops, and the files are replaced one at a

@@ -42,13 +42,19 @@ Spaces around fields, blank lines, Windows line ends and a leading byte-order ma
 
 A color is one of 16 words, or a code: `#` and exactly six hex digits for red, green and blue, in
 capitals or small letters. It's printed in small letters. The bird and its line are exactly that
-color, so it's up to you to choose one that shows up. A code that's exactly one of the 16, as
-`#e32630` is red, counts as that color, and two birds can't both have it.
+color, so it's up to you to choose one that shows up.
+
+The colors that you give are obeyed however close they are, even if their lines can't be told apart.
+Only an exact repeat is refused, as `#e32630` is after `red`.
 
 A field that's empty or left off is open, as are the birds after the last line. It keeps its value
 in the plain colony, which the seed and the count give alone, unless the file gives that name, color
 or excuse to another bird. Those who lost out then take, in turn order, the plain colony's first
 value that nobody has. Bodies and places are always the seed's.
+
+In filling open colors, a code counts as the nearest of the 16, if that's at most 70 away. So beside
+`#da291c`, the seed gives nobody red. Distance is the square root of the summed squares of the
+differences in red, green and blue, and a tie goes to the first in the help.
 
 With `--diver`, the other ending forks at the middle stop of that bird's turn, and a line such as
 `Dot dives from stop 5` follows the cast in the summary.
@@ -68,13 +74,15 @@ For every seed, head count, cast and diver:
   name, and `red` and `#e32630` as one color. Each bird's sprites are drawn from that penguin and
   its own excuse.
 - **Your own cast.** Whatever was read from the file is obeyed, and an open field keeps its plain
-  value unless another bird was given it. Nobody's body or place at any stop changes. The station in
-  the middle of a turn is named for that bird's final excuse, and the others keep their names.
+  value unless another bird was given it, or a code that counts as it. Nobody's body or place at any
+  stop changes. The station in the middle of a turn is named for that bird's final excuse, and the
+  others keep their names.
   Cutting the file into fields, reading its names and words, which files are refused, and which
   spare value goes to a bird who lost out are only tested.
 - **Codes.** A color field is read as a code if it's `#` and six hex digits, and never otherwise.
   The code is the number that those digits spell. A bird has a code only if one was read for it, so
-  the seed never gives one.
+  the seed never gives one. No open color is one that another bird's code counts as. The distance
+  between two colors, which that relies on, is only tested.
 - **The diver.** A name is refused if nobody has it, and never otherwise. The bird with that name
   becomes the diver, and nothing else about the colony changes.
 - **The shuffle.** At each stop, every bird stands exactly in a place of its own. Before the next it

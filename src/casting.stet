@@ -20,6 +20,18 @@ pub fn share_out<T: Copy + Equal, K: Equal>(plain: [T], given: [T?], key: fn(T) 
 
   claim if plain.all_distinct(key) and has_no_repeats(given, key) { result.all_distinct(key) }
 
+  // No open bird has a value that was given away.
+  claim every bird, wish in given { wish is not none or not is_held(given, result[bird], key) }
+
+  // Two birds are alike only if both were given their values, or both have their plain ones.
+  claim every b in 0..result.size {
+    every a in 0..b {
+      key(result[a]) != key(result[b])
+        or (given[a] == result[a] and given[b] == result[b])
+        or (plain[a] == result[a] and plain[b] == result[b])
+    }
+  }
+
   var held: List<T?> = List.filled_by(plain.size, bird => {
     if given[bird] is none and is_free(given, plain[bird], key) { plain[bird] } else { given[bird] }
   })
@@ -35,8 +47,12 @@ pub fn share_out<T: Copy + Equal, K: Equal>(plain: [T], given: [T?], key: fn(T) 
       }
     }
 
-    invariant if plain.all_distinct(key) and has_no_repeats(given, key) {
-      has_no_repeats(held, key)
+    invariant every at in 0..held.size {
+      if kept[at] is none and held[at] is some(spare) {
+        every other, each in held {
+          other == at or each is not some(value) or key(value) != key(spare)
+        }
+      }
     }
 
     if held[bird] is none {

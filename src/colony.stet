@@ -89,8 +89,23 @@ pub table NamedColor | color: Color {
 
 const clearest_routes = 8
 
+const look_alike_distance = 70
+
+// The one of the 16 that a color counts as when open colors are filled, or else the color itself.
+fn apparent(color: Color) -> Color {
+  claim every named: NamedColor { (result == named.color) == counts_as(color, named) }
+  claim every named: NamedColor { color != named.color or result == color }
+
+  nearest = NamedColor.all.min_by(named => squared_distance(color, named.color))
+    else panic("there are 16 colors")
+  is_near = squared_distance(color, nearest.color) <= look_alike_distance * look_alike_distance
+  if is_near { nearest.color } else { color }
+}
+
 // A code counts as the nearest of the 16, if that's at most 70 away. A tie goes to the first.
 spec fn counts_as(code: Color, named: NamedColor) -> Bool {
+  opaque
+
   own = squared_distance(code, named.color)
   own <= 70 * 70 and every other: NamedColor {
     rival = squared_distance(code, other.color)
@@ -236,7 +251,7 @@ pub fn Colony.recast(self, roles: [Role]) -> Colony {
   routes = casting.share_out(
     @penguins.map(penguin => penguin.route),
     all_roles.map(role => role.route),
-    route => route.color(),
+    route => apparent(route.color()),
   )
   excuses = casting.share_out(
     @penguins.map(penguin => penguin.excuse),
@@ -245,8 +260,15 @@ pub fn Colony.recast(self, roles: [Role]) -> Colony {
   )
 
   prove cast.all_distinct(name => name.lower_ascii())
+  prove casting.has_no_repeats(all_roles.map(role => role.route), route => route.color())
   prove routes.all_distinct(route => route.color())
   prove excuses.all_distinct(excuse => excuse)
+  prove every named: NamedColor { apparent(named.color) == named.color }
+  prove every bird, route in routes {
+    all_roles[bird].route is not none or every role in roles {
+      role.route is not some(given) or apparent(given.color()) != apparent(route.color())
+    }
+  }
 
   penguins = List.filled_by(@penguins.size, bird => {
     plain = @penguins[bird].build
@@ -269,7 +291,10 @@ spec fn keeps_the_rest(was: Penguin, now: Penguin, own: Role, roles: [Role]) -> 
     role.name is some(name) and name.lower_ascii() == was.name.lower_ascii()
   }
 
-  is_route_taken = any role in roles { role.route?.color() == was.route.color() }
+  is_route_taken = any role in roles {
+    role.route is some(route) and apparent(route.color()) == apparent(was.route.color())
+  }
+
   is_excuse_taken = any role in roles { role.excuse == was.excuse }
   (own.name is not none or is_name_taken or now.name == was.name)
     and (own.route is not none or is_route_taken or now.route == was.route)

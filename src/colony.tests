@@ -116,13 +116,35 @@ fn colors_after(routes: [Route?]) -> Text {
   cast.penguins.map(penguin => penguin.route.spelling()).join(" ")
 }
 
-// A code that's exactly a bird's plain color takes it away, as the word would.
+// A code that counts as a bird's plain color takes it away, as the word would.
 test colors_after {
   [:code(0x00205b)]                        => "#00205b red blue"
   [:code(0), none, :code(0xffffff)]        => "#000000 red #ffffff"
-  [:code(0xe32631)]                        => "#e32631 red blue"
+  [:code(0xe32631)]                        => "#e32631 violet blue"
   [:code(0xe32630)]                        => "#e32630 violet blue"
   [none, :code(0xe32630)]                  => "violet #e32630 blue"
   [:code(0x7d32d1), none, :named(:red)]    => "#7d32d1 blue red"
   [:code(0x00205b), none, :code(0xe32630)] => "#00205b violet #e32630"
+}
+
+test "a code counts as only the nearest color, or the first of two that are as near" {
+  expect colors_after([none, :code(0x494ad2)]) == "violet #494ad2 red"
+  expect colors_after([none, :code(0x4a4ad2)]) == "red #4a4ad2 blue"
+}
+
+test "there's a spare for everyone, however many codes count as a color" (
+  seed: u64,
+  head_count: HeadCount,
+  wishes: List<NamedColor?>,
+) {
+  given = wishes.first_items(head_count)
+
+  // Each code is within 16 of its color, and no two are the same.
+  roles = List.filled_by(given.size, bird => Role {
+    route: given[bird].map(named => Route.code(named.color ^ u32(bird + 1))),
+  })
+
+  for penguin in Colony(seed, head_count).recast(roles).penguins {
+    expect penguin.route is not :named(open) or not given.has(open)
+  }
 }
