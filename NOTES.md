@@ -1,12 +1,7 @@
 # Notes
 
 ## Open questions
-- **Is `#e32630` red?** A code can be exactly one of the 16 colors, and no two penguins may share a
-  color (rule 7). So it counts as that color: a later line with either spelling is refused, and a
-  bird whose open color it was loses out, as it would to the word. It's still printed as a code.
-- **May a bird wear the PPM's background, `#e4f2f7`?** Yes, since a code is worn exactly (rule 13)
-  and choosing one that shows up is left to the user. The background stays as it is, so keying it
-  out of that colony's PPM takes the scarf too. The clean SVG is unharmed.
+None.
 
 ## Rules that must always hold
 1. The loop has no seam: its last frame leads into its first as any frame leads into the next.
@@ -40,6 +35,8 @@
 ## Other rules
 - A colony has 2 to 16 birds, the map shows only the stops, and the files are replaced one at a
   time. The owner has settled all three.
+- A code that's exactly one of the 16 is still printed as a code, and a bird may wear the PPM's
+  background, `#e4f2f7`. The owner has settled both.
 - In a plain colony, the moonwalk, the bow and the feet are cast before any other excuse, so one of
   three or more has them all. A cast file can leave them out.
 - The station in the middle of a bird's turn at the edge is named after its final excuse. The others
