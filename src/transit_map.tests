@@ -1,4 +1,5 @@
 // These tests read the finished SVG back, as someone tracing it with a finger would.
+import ./cast_file
 import ./colony { Excuse }
 import ./timetable { HeadCount }
 import ./tracing {
@@ -279,5 +280,18 @@ test "a long name in the key ends before the next column, and on the page" {
   for (start, end) in held_labels(source) {
     expect end < page_end(source).x
     expect swatches.all(swatch => swatch.x < start.x or end < swatch.x)
+  }
+}
+
+test "a line that's white, or the color of the paper, has a dark edge" {
+  colony = Colony(7, 4).recast(cast_file.parse("Ann, #ffffff\nBen, #f3f8fa\n", 4))
+  source = draw(colony, Atlas(colony))
+  edges = tags(source, "polyline").filter(tag => {
+    attribute(tag, "stroke") == "#1b2236" and number(attribute(tag, "stroke-width")) > 4.0
+  })
+
+  expect edges.size == 4
+  for route in lines_of(source, colony, 0) + lines_of(source, colony, 1) {
+    expect edges.any(edge => corners(edge) == route)
   }
 }
