@@ -40,7 +40,7 @@ pub fn marks(source: Str) -> List<Mark> {
   })
 }
 
-fn without_sprites(source: Str) -> Str { source.cut_text("</defs>").1 else panic("no sprites") }
+pub fn without_sprites(source: Str) -> Str { source.cut_text("</defs>").1 else panic("no sprites") }
 
 // The page's bottom right corner.
 pub fn page_end(source: Str) -> Spot {
