@@ -31,6 +31,8 @@ None.
     help aside.
 15. No open color is one that another bird's code counts as: the nearest of the 16, if that's at
     most 70 away.
+16. On the posters, whatever is painted in a pale color has a thin dark edge, sprites aside, and a
+    branch never looks like its own main line. No other color, and no other picture, has an edge.
 
 ## Other rules
 - A colony has 2 to 16 birds, the map shows only the stops, and the files are replaced one at a

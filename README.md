@@ -42,7 +42,11 @@ Spaces around fields, blank lines, Windows line ends and a leading byte-order ma
 
 A color is one of 16 words, or a code: `#` and exactly six hex digits for red, green and blue, in
 capitals or small letters. It's printed in small letters. The bird and its line are exactly that
-color, so it's up to you to choose one that shows up.
+color.
+
+A color is pale if 3 x red + 6 x green + blue is 2,100 or more, which none of the 16 is. A pale color
+has a thin dark edge on the two posters, `map.svg` and `moves.svg`, and its branch has a dark core
+where others have a white one. Sprites, animations and clean sheets have no edges.
 
 The colors that you give are obeyed however close they are, even if their lines can't be told apart.
 Only an exact repeat is refused, as `#e32630` is after `red`.
@@ -82,7 +86,7 @@ For every seed, head count, cast and diver:
 - **Codes.** A color field is read as a code if it's `#` and six hex digits, and never otherwise.
   The code is the number that those digits spell. A bird has a code only if one was read for it, so
   the seed never gives one. No open color is one that another bird's code counts as. The distance
-  between two colors, which that relies on, is only tested.
+  between two colors, which that relies on, is only tested. None of the 16 is pale.
 - **The diver.** A name is refused if nobody has it, and never otherwise. The bird with that name
   becomes the diver, and nothing else about the colony changes.
 - **The shuffle.** At each stop, every bird stands exactly in a place of its own. Before the next it
@@ -122,8 +126,10 @@ the `random` library. They don't rule out a panic.
   which spare value. A printed cast, fed back, gives the same colony and the same files. Refusals
   and `--print-cast` make no folder.
 - **Wearing a code.** With 16 birds in codes, all 12 pictures are the ones that color words give,
-  with each color and its shade repainted and nothing else changed. The codes include black, white
-  and the colors of the backgrounds.
+  with each color and its shade repainted, and nothing else changed but the pale ones' edges and
+  cores. The codes include black, white and the colors of the backgrounds.
+- **Pale colors.** Every line, tick, key entry and bar in a bird's color has an edge just if that's
+  pale, for generated colors and those on each side of the limit.
 - **Names on the posters.** Each is written as it was given, and a long one is held to a length that
   ends before the next sprite, the key's next column and the side of the page. No test sets them in
   a font. A short name in Latin letters relies on estimated widths, and any other on the viewer

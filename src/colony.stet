@@ -87,6 +87,8 @@ pub table NamedColor | color: Color {
   lilac              | 0xa58cff
 }
 
+claim every named: NamedColor { not palette.is_pale(named.color) }
+
 const clearest_routes = 8
 
 const look_alike_distance = 70

@@ -2,11 +2,12 @@
 import markup
 import ./canvas { Color }
 import ./colony { Colony }
+import ./edging
 import ./lettering { fitted_label, heading_height, label, margin }
 import ./moves { Move, poses_per_move }
 import ./puppet { baseline, sprite_size }
 import ./sheet { Atlas, Scene }
-import ./svg { hex }
+import ./svg
 
 const names_width = 116
 const name_room = names_width - 10
@@ -21,7 +22,7 @@ pub fn draw(colony: Colony, atlas: Atlas) -> Text {
   for bird, penguin in colony.penguins {
     top = heading_height + 10 + bird * bird_height
     color = penguin.route.color()
-    body.add("<path fill='{hex(color)}' d='M{margin} {top + baseline}h{name_room}v3H{margin}z'/>\n")
+    body.add(edging.bar("M{margin} {top + baseline}h{name_room}v3H{margin}z", color))
     body.add(fitted_label(penguin.name, margin, top + baseline - 6, :title, name_room))
     body.add(label(penguin.excuse.description, margin, top + baseline + 13, :note))
     for nth, move in Move.all {
@@ -46,5 +47,5 @@ fn strip(move: Move, poses: [Scene], color: Color, x: Int, y: Int) -> Html {
     drawn.add(svg.place(scene, left, y))
   }
 
-  "<path fill='{hex(color)}' d='{outline}'/>\n{drawn}"
+  "{edging.bar(outline, color)}{drawn}"
 }

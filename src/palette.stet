@@ -31,6 +31,11 @@ fn levels(color: Color) -> (Int, Int, Int) {
   (Int(color) / 0x10000 % 0x100, Int(color) / 0x100 % 0x100, Int(color) % 0x100)
 }
 
+pub fn is_pale(color: Color) -> Bool {
+  (red, green, blue) = levels(color)
+  3 * red + 6 * green + blue >= 2100
+}
+
 pub fn squared_distance(a: Color, b: Color) -> Int {
   (one, other) = (levels(a), levels(b))
   (red, green, blue) = (one.0 - other.0, one.1 - other.1, one.2 - other.2)

@@ -295,3 +295,14 @@ test "a line that's white, or the color of the paper, has a dark edge" {
     expect edges.any(edge => corners(edge) == route)
   }
 }
+
+test "a branch has a core that shows in its color, and a main line has none" {
+  (color, core) = each(("#ffffff", "#1b2236"), ("#d2d2d2", "#1b2236"), ("#d2d2d1", "#ffffff"))
+  colony = with_diver(Colony(7, 2).recast(cast_file.parse(", {color}", 2)), each(0, 1))
+  source = draw(colony, Atlas(colony))
+  cores = tags(source, "polyline").filter(tag => number(attribute(tag, "stroke-width")) < 4.0)
+  [branch, main] = lines_of(source, colony, 0) else panic("each bird has two lines")
+  expect cores.filter(tag => corners(tag) == branch).map(tag => copy attribute(tag, "stroke"))
+    == [core]
+  expect cores.all(tag => corners(tag) != main)
+}

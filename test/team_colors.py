@@ -1,7 +1,8 @@
 #!/usr/bin/env python3
 """Runs the built program on 16 birds in color words, and again in codes.
 
-The second run's pictures must be the first's, repainted. Other tests check where a word is worn.
+The second run's pictures must be the first's, repainted, apart from the edges that pale colors get
+on the posters. Other tests check those edges, and where a word is worn.
 """
 import filecmp
 import os
@@ -24,6 +25,10 @@ CODES = [
     "#e32631", "#c08040",
     "#906030",  # the shade of the one before
 ]
+PALE = ["#ffffff", "#e4f2f7", "#f3f8fa"]
+
+# A bird has two lines, two sets of ticks and a key entry, and a bar for its name and for each move.
+EDGES_PER_BIRD = {"map.svg": 5, "moves.svg": 9}
 
 
 def run(folder, colors):
@@ -61,6 +66,18 @@ def read_svg(path, repaint):
     ]
 
 
+def without_edges(elements):
+    """Undoes what a poster does for a pale color: the dark edges, and the branch's dark core."""
+    kept = []
+    for tag, text, style in elements:
+        if (style.get("fill"), style.get("stroke")) != ("none", "#1b2236") or "class" in style:
+            kept.append((tag, text, style))
+        elif style["stroke-width"] == "1.3":
+            assert kept[-1][2]["stroke"] in PALE
+            kept.append((tag, text, style | {"stroke": "#ffffff"}))
+    return kept
+
+
 def read_ppm(path, repaint):
     """Returns the header, and the pixels."""
     with open(path, "rb") as file:
@@ -80,7 +97,11 @@ assert len(names) == 12
 run("codes", [code.upper() for code in CODES])
 for name in names:
     read = read_svg if name.endswith(".svg") else read_ppm
-    assert read(f"codes/{name}", {}) == read(f"words/{name}", REPAINT), name
+    head, body = read(f"codes/{name}", {})
+    if name in EDGES_PER_BIRD:
+        edged, body = body, without_edges(body)
+        assert len(edged) - len(body) == len(PALE) * EDGES_PER_BIRD[name], name
+    assert (head, body) == read(f"words/{name}", REPAINT), name
 
 # Each bird has its own code on it in every pose, and its line on the loop is that color.
 stamps, _ = read_svg("codes/moves-clean.svg", {})
