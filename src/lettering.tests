@@ -40,3 +40,9 @@ test "any words are given a size, and no more than their room" (words: Text) {
   expect 0.0 < number(attribute(tag, "font-size")) <= 19.0
   if tag.contains("textLength") { expect 0.0 < number(attribute(tag, "textLength")) <= 106.0 }
 }
+
+test "a name isn't given a length that would stretch it, on either poster" {
+  name = each("Elizabeth", "O’Neill", "Işıl", "דן")
+  expect not fitted(name).contains("textLength")
+  expect not fitted_label("{name} line", 20, 100, :name, 110).text().contains("textLength")
+}
