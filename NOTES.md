@@ -18,7 +18,8 @@ None.
    are the same if their red, green and blue are, whether each is a word or a code.
 8. A penguin has the same name, color and excuse in every picture, in the map's key and in what's
    printed, and each station's name is beside its own stop. A name appears as it was written, and
-   never runs into a sprite or another label, or off the page.
+   never runs into a sprite or another label, or off the page. It may be set smaller, but is never
+   stretched, unless it has one of the unusual characters that README.md lists.
 9. A seed and a head count always give the same plain colony, in later versions too. A run without
    `--cast`, `--diver` or `--print-cast` prints and saves the same bytes as before there were any.
 10. Whatever the cast file gives is obeyed. A printed cast, fed back with the same seed, head count

@@ -36,9 +36,17 @@ A cast is UTF-8 text with a line for each bird, in turn order: `name, color, exc
     , red, moonwalk, crest
     Ann, #00205b
 
-A name has up to 20 code points, with no commas or control characters, and is set smaller on the
-posters if it has to be. `--help` lists the other words. In names and words, A to Z match a to z.
-Spaces around fields, blank lines, Windows line ends and a leading byte-order mark are ignored.
+A name has up to 20 code points, with no commas or control characters. `--help` lists the other
+words. In names and words, A to Z match a to z. Spaces around fields, blank lines, Windows line ends
+and a leading byte-order mark are ignored.
+
+On the posters, a name is set smaller if it has to be, and keeps to its room. It isn't stretched if
+it's in the letters, accents and everyday punctuation of Latin, Greek, Cyrillic, Hebrew, Arabic,
+Armenian, Georgian, Chinese, Japanese or Korean, or in common signs and emoji. The width of any
+other character isn't known, so a name that has one is squeezed or stretched to a length that fits.
+That goes for other scripts, such as Devanagari and Thai, for ready-made ligatures such as U+FB01
+and U+FDFD, for the rarest letters and marks, and for most arrows, shapes and mathematical signs.
+src/type_widths.stet has the exact ranges.
 
 A color is one of 16 words, or a code: `#` and exactly six hex digits for red, green and blue, in
 capitals or small letters. It's printed in small letters. The bird and its line are exactly that
@@ -130,10 +138,12 @@ the `random` library. They don't rule out a panic.
   cores. The codes include black, white and the colors of the backgrounds.
 - **Pale colors.** Every line, tick, key entry and bar in a bird's color has an edge just if that's
   pale, for generated colors and those on each side of the limit.
-- **Names on the posters.** Each is written as it was given, and a long one is held to a length that
-  ends before the next sprite, the key's next column and the side of the page. No test sets them in
-  a font. A short name in Latin letters relies on estimated widths, and any other on the viewer
-  obeying SVG's `textLength`, as browsers do.
+- **Names on the posters.** Each is written as it was given, and its room ends before the next
+  sprite, the key's next column and the side of the page. Where Chromium is installed, it measures
+  some 5,000 names in Liberation Sans and DejaVu Sans: each keeps to its room, and none in usual
+  characters is stretched. A font that's wider than DejaVu Sans could overrun, and none for Chinese,
+  Japanese or Korean has been tried. A name with an unusual character relies on the viewer obeying
+  SVG's `textLength`, as browsers do.
 - **The drawing.** Every pose fits its cell on all 1,080 builds. In one colony of 16, each bird
   wears its own color and no other in every pose, and the sprites match a checksum of ones that were
   looked over. The words for each excuse are pinned too. No two excuses look alike. The sea's four

@@ -4,6 +4,7 @@ import unicode
 import ./colony { Colony }
 import ./palette
 import ./svg { hex }
+import ./type_widths
 
 pub const margin = 20
 pub const heading_height = 58
@@ -26,20 +27,28 @@ pub fn label(words: Str, x: Int, y: Int, style: Style, align: Align = :start) ->
 
 // A label for words that someone else chose, which starts at x and takes no more than `room`.
 //
-// The viewer picks the font, so widths here are estimates. They're safe for Latin letters. Any
-// other label is also given its exact length, which the viewer squeezes or stretches it to.
+// It's set small enough to fit at its natural width. If it has a character of unknown width, it's
+// also given an exact length, which the viewer squeezes or stretches it to.
 pub fn fitted_label(words: Str, x: Int, y: Int, style: Style, room: Int) -> Html {
   glyphs = unicode.graphemes(words).list()
-  ems = glyphs.sum(glyph => width_in_ems(glyph))
+  ems = glyphs.sum(glyph => widest_ems(glyph) else guessed_ems(glyph))
+  is_held = glyphs.any(glyph => widest_ems(glyph) is none)
 
   // Accents can be piled on one letter, and would reach the label above or below.
   pile = glyphs.map(glyph => accent_count(glyph)).max() else 0
   largest = min(style.size, min(F64(room) / ems, 2.0 * style.size / F64(pile + 1)))
-  if largest == style.size and glyphs.all(glyph => is_latin(glyph)) and not words.contains("  ") {
+  if largest == style.size and not is_held and not words.contains("  ") {
     return label(words, x, y, style)
   }
 
   size = (largest * 10.0).floor() / 10.0
+  if not is_held {
+    return """
+      <text x='{x}' y='{y}' font-size='{size}' font-weight='{style.weight}' xml:space='preserve'>{words}</text>
+
+      """
+  }
+
   length = (size * ems * 10.0).floor() / 10.0
   """
     <text x='{x}' y='{y}' font-size='{size}' font-weight='{style.weight}' textLength='{length}' lengthAdjust='spacingAndGlyphs' xml:space='preserve'>{words}</text>
@@ -47,25 +56,19 @@ pub fn fitted_label(words: Str, x: Int, y: Int, style: Style, room: Int) -> Html
     """
 }
 
-// These allow for a wide bold face, such as DejaVu Sans.
-fn width_in_ems(glyph: Str) -> F64 {
-  columns = unicode.display_width(glyph)
-  if columns == 0 { return 0.1 }
-  if columns > 1 { return 1.2 }
-
-  // An accent can widen a narrow letter.
-  is_bare = glyph.size == 1
-  match unicode.nfd(glyph).char_list()[0] {
-    'i' | 'j' | 'l' | 'I' | ' ' | '.' | '\'' if is_bare => 0.4
-    'f' | 'r' | 't' | '-' if is_bare => 0.5
-    'm' | 'w' | 'M' | 'W' | '@' | '%' => 1.2
-    letter if unicode.is_lower(letter) or letter.is_digit() => 0.72
-    else => 0.88
-  }
+fn widest_ems(glyph: Str) -> F64? {
+  var ems = 0.0
+  for character in unicode.nfc(glyph).chars { ems += try type_widths.widest(character) }
+  ems
 }
 
-// Whether it's one character, which is ASCII apart from any accents.
-fn is_latin(glyph: Str) -> Bool { glyph.char_count() == 1 and unicode.nfd(glyph)[0] < 128 }
+fn guessed_ems(glyph: Str) -> F64 {
+  match unicode.display_width(glyph) {
+    0 => 0.1
+    1 => 0.88
+    else => 1.2
+  }
+}
 
 fn accent_count(glyph: Str) -> Int {
   glyph.char_list().count(each => unicode.category(each) is :nonspacing_mark | :enclosing_mark)

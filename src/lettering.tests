@@ -7,15 +7,22 @@ test "a short name in Latin letters is an ordinary label" {
   expect fitted(name) == label(name, 20, 100, :title).text()
 }
 
-test "a long name is set smaller, and held to its room" {
-  tag = fitted(each("W", "i", "É", "Щ", "企", "🐧", "\u{fdfd}").repeat(20))
+test "a long name is set smaller, at its natural width" {
+  (letter, size) = each(("W", 4.4), ("i", 13.2), ("É", 6.0), ("Щ", 3.7), ("企", 4.4), ("🐧", 3.7))
+  tag = fitted(letter.repeat(20))
+  expect number(attribute(tag, "font-size")) == size
+  expect not tag.contains("textLength")
+}
+
+test "a long name in unusual characters is set smaller, and held to its room" {
+  tag = fitted(each("\u{fdfd}".repeat(20), "W".repeat(19) + "\u{2e3b}"))
   expect 4.0 < number(attribute(tag, "font-size")) < 19.0
   expect 100.0 < number(attribute(tag, "textLength")) <= 106.0
   expect attribute(tag, "lengthAdjust") == "spacingAndGlyphs"
 }
 
 test "an accent beside a narrow letter is allowed for" {
-  expect fitted("ľ".repeat(13)).contains("textLength")
+  expect attribute(fitted(each("ľ", "l\u{30c}").repeat(10)), "font-size") == "14.7"
 }
 
 test "one character of unknown width is held to a length too" {
@@ -23,7 +30,8 @@ test "one character of unknown width is held to a length too" {
 }
 
 test "a name isn't stretched to make room for characters that take none" {
-  expect number(attribute(fitted("A" + "\u{200b}".repeat(5)), "textLength")) < 30.0
+  expect not fitted("A" + "\u{200b}".repeat(5)).contains("textLength")
+  expect number(attribute(fitted("\u{2e3b}" + "\u{200b}".repeat(5)), "textLength")) < 30.0
 }
 
 test "a pile of accents is set small enough to stay on its own line" {

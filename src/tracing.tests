@@ -70,9 +70,9 @@ pub fn held_labels(source: Str) -> List<(Spot, F64)> {
   held.map(tag => (spot_of(tag), spot_of(tag).x + number(attribute(tag, "textLength"))))
 }
 
-// Every bird has a name of 20 wide letters.
+// Every bird has a name of 19 wide letters and an unusual character, so it's held to a length.
 pub fn with_long_names(colony: Colony) -> Colony {
   colony.recast(List.filled_by(colony.penguins.size, bird => Role {
-    name: "W".repeat(bird) + "M".repeat(20 - bird),
+    name: "W".repeat(bird) + "M".repeat(19 - bird) + "\u{2e3b}",
   }))
 }

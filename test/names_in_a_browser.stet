@@ -47,6 +47,7 @@ fn characters(runs: [Text]) -> List<Char> {
 // Each character is tried as often as a name can have it, and then in mixtures of every length.
 fn usual_names() -> List<Text> {
   var names: List<Text> = ["Elizabeth", "O’Neill", "Işıl", "דן", "Zoe\u{308}", "عبد الرحمن"]
+  names.push("r’".repeat(10))  // A font may set these two further apart.
   var rng = random.new(1)
   for runs in alphabets {
     letters = characters(runs)
