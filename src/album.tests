@@ -71,3 +71,22 @@ test "a color is pale from exactly 2,100" {
   for color in [0xd2d2d2, 0xbeff00, 0xf3f8fa, 0xffffff] { expect_edges(ColorCode(color), true) }
   for color in [0xd2d2d1, 0xbdff02, 0xf7c400, 0x1b2236] { expect_edges(ColorCode(color), false) }
 }
+
+// The sprites and ledges that a picture defines, as each one's id and what it draws.
+fn stamps_in(source: Str) -> List<(Str, Str)> {
+  source.split_text("<g id='").list()[1..].map(rest => {
+    (rest.cut('\'').0, rest.cut('>').1?.cut_text("</g>").0 else panic("a group has an end"))
+  })
+}
+
+fn animated_loop(colony: Colony) -> Text {
+  picture = pictures(colony).first_where(each => each.file_name == "loop.svg") else panic("no loop")
+  picture.contents.utf8_lossy()
+}
+
+test "a loop that's pasted after another colony's still has its own birds and ledge" {
+  (first, second) = (animated_loop(Colony(0, 2)), animated_loop(Colony(5, 5)))
+  taken = stamps_in(first).map(((id, _)) => id)
+  expect taken.size > 0
+  expect stamps_in(second).count(((id, _)) => taken.has(id)) == 0
+}
