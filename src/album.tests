@@ -1,5 +1,5 @@
-import ./colony { ColorCode, Role }
-import ./tracing { attribute, number, without_sprites }
+import ./colony { ColorCode, Excuse, Headwear, Role, Route }
+import ./tracing { attribute, number, tags, without_sprites }
 
 // A line or a filled outline. `stroke` is 0 wide if it's only filled.
 data Shape { course: Text, paint: Text, stroke: F64 }
@@ -89,4 +89,58 @@ test "a loop that's pasted after another colony's still has its own birds and le
   taken = stamps_in(first).map(((id, _)) => id)
   expect taken.size > 0
   expect stamps_in(second).count(((id, _)) => taken.has(id)) == 0
+}
+
+// The ways in which a second colony can differ from the first, one at a time.
+type Difference =
+  | seed(u64)
+  | head_count
+  | color(Route)
+  | excuse(Excuse)
+  | headwear(Headwear)
+  | diver
+
+fn differing(plain: Colony, difference: Difference) -> Colony {
+  match difference {
+    :seed(seed) => Colony(seed, 2)
+    :head_count => Colony(plain.seed, 3)
+    :color(route) => plain.recast([Role {}, Role { route }])
+    :excuse(excuse) => plain.recast([Role {}, Role { excuse }])
+    :headwear(headwear) => plain.recast([Role {}, Role { headwear }])
+    :diver => plain.with_diver(plain.penguins[1].name) else panic("a bird answers to its own name")
+  }
+}
+
+// Ids and style sheets are all that pictures in one page share.
+fn expect_no_mix_up(seed: u64, difference: Difference) {
+  plain = Colony(seed, 2)
+  var page = Map<Text, Text>(), styles = Set<Text>()
+  for picture in pictures(plain) + pictures(differing(plain, difference)) {
+    if not picture.file_name.ends_with(".svg") { continue }
+    source = picture.contents.utf8_lossy()
+    stamps = stamps_in(source)
+    expect source.count(" id=") == stamps.size
+    for (id, drawing) in stamps { expect page.get_or_insert(id, drawing) == drawing }
+
+    own = Set.of(stamps.map(((id, _)) => "#{id}"))
+    expect source.count("href=")
+      == tags(source, "use ").count(tag => own.has(attribute(tag, "href")))
+    styles.extend(tags(source, "style").map(tag => copy tag))
+  }
+
+  expect styles.size == 1
+}
+
+test "in a page of any two colonies' pictures, each id means one drawing" (
+  seed: u64,
+  difference: Difference,
+) {
+  set_time_limit(120s)
+  expect_no_mix_up(seed, difference)
+}
+
+test "two casts aren't mixed up even if they differ by the least bit of one color" {
+  set_time_limit(120s)
+  near = Colony(7, 2).penguins[1].route.color() ^ each(0x1, 0x100, 0x10000)
+  expect_no_mix_up(7, :color(:code(ColorCode(near))))
 }
