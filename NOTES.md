@@ -21,19 +21,22 @@ None.
    never runs into a sprite or another label, or off the page. It may be set smaller, but is never
    stretched, unless it has one of the unusual characters that README.md lists.
 9. A seed and a head count always give the same plain colony, in later versions too. A run without
-   `--cast`, `--diver` or `--print-cast` prints and saves the same bytes as before there were any.
+   `--cast`, `--diver` or `--print-cast` prints and saves the same bytes as before there were any,
+   but for the fingerprint that ends each id in an SVG.
 10. Whatever the cast file gives is obeyed. A printed cast, fed back with the same seed, head count
     and diver, saves the same files.
 11. No cast or diver moves anyone in the loop, or changes a body.
 12. A refusal exits with 2, prints only to standard error, and makes no folder.
 13. A bird that's given a code wears exactly that color in every picture, SVG and PPM alike, and
     its line on the map is that color too. A bird has a code only if the cast file gives it one.
-14. A run whose cast has no code prints and saves the same bytes as before there were codes, the
-    help aside.
+14. A run whose cast has no code prints and saves the same bytes as before there were codes,
+    apart from the help, those fingerprints, and how names are fitted and compared.
 15. No open color is one that another bird's code counts as: the nearest of the 16, if that's at
     most 70 away.
 16. On the posters, whatever is painted in a pale color has a thin dark edge, sprites aside, and a
     branch never looks like its own main line. No other color, and no other picture, has an edge.
+17. Every SVG looks the same beside any others in one web page as it does alone, and the same run
+    always gives the same bytes.
 
 ## Other rules
 - A colony has 2 to 16 birds, the map shows only the stops, and the files are replaced one at a

@@ -23,6 +23,9 @@ Each clean sheet comes as SVG and as PPM, with no lines, margins or gaps, and th
 cell size. The SVG is transparent. The PPM has `#e4f2f7` behind it, which no sprite uses unless
 you give a bird that very code.
 
+The source of any of the SVGs can be pasted into one web page. Their ids end in a 63-bit fingerprint
+of the colony's sprites, so two colonies don't get mixed up.
+
 ## Casting your own colony
 
     tmp/main 7 6 --print-cast > cast.txt       # saves no pictures; edit this file
@@ -129,7 +132,10 @@ the `random` library. They don't rule out a panic.
 - **Saved seeds.** Four seeds give the colonies that they always have, at every head count, and one
   more is written out in full. Two runs with the same seed save the same files. Six runs without
   the casting options match checksums of all that they printed and saved before there were any.
-  Two runs with a cast of color words match checksums from before there were codes.
+  Two runs with a cast of color words match checksums from before there were codes. Both leave out
+  the fingerprints in the SVGs' ids.
+- **Sharing a page.** Among all the SVGs of two colonies that differ in seed, head count, cast or
+  diver, each id means one drawing, and the style sheets are all the same.
 - **The cast file.** How it's read, each refusal and its line, the words in the help, and who gets
   which spare value. A printed cast, fed back, gives the same colony and the same files. Refusals
   and `--print-cast` make no folder.

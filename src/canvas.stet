@@ -1,4 +1,5 @@
 // A grid of pixels, with x running right and y running down.
+import xxh
 
 // Red, green and blue, as in 0xrrggbb.
 pub type Color = u32
@@ -39,6 +40,13 @@ pub fn Canvas.mirrored(self) -> Canvas {
   }
 
   mirror
+}
+
+// A hash of its size and its pixels, which carries on from an earlier one.
+pub fn Canvas.hash(self, earlier: u64) -> u64 {
+  var contents = copy "{@width} {@height}\n".bytes
+  for pixel in @pixels { contents.put_le32(pixel else u32.max_value()) }
+  xxh.xxh64(contents, seed: earlier)
 }
 
 // PPM has no transparency, so `background` shows wherever nothing was drawn.

@@ -29,7 +29,7 @@ pub fn draw(colony: Colony, atlas: Atlas) -> Text {
       first = bird * grid.columns + nth * poses_per_move
       x = margin + names_width + nth % moves_per_row * move_width
       y = top + nth / moves_per_row * move_height
-      body.add(strip(move, grid.cells[first..first + poses_per_move], color, x, y))
+      body.add(strip(move, grid.cells[first..first + poses_per_move], atlas, color, x, y))
     }
   }
 
@@ -38,13 +38,13 @@ pub fn draw(colony: Colony, atlas: Atlas) -> Text {
   lettering.poster(colony, "Every bird's moves", width, height, body)
 }
 
-fn strip(move: Move, poses: [Scene], color: Color, x: Int, y: Int) -> Html {
+fn strip(move: Move, poses: [Scene], atlas: Atlas, color: Color, x: Int, y: Int) -> Html {
   var outline = "M{x} {y + baseline}h{poses.size * sprite_size}v3H{x}z"
   var drawn = label(move.name, x, y + baseline + 13, :note)
   for phase, scene in poses {
     left = x + phase * sprite_size
     outline.add("M{left + sprite_size / 2 - 1} {y + baseline + 3}h3v3h-3z")
-    drawn.add(svg.place(scene, left, y))
+    drawn.add(svg.place(scene, atlas, left, y))
   }
 
   "{edging.bar(outline, color)}{drawn}"

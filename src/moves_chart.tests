@@ -8,9 +8,9 @@ test "the chart shows each pose of each bird once, after the name of its move" {
   for bird, penguin in colony.penguins {
     expect source.count(">{penguin.name}<") == 1
     for move in Move.all {
-      expect source.contains(">{move}</text>\n<use href='#bird{bird}-{move}-0'")
+      expect source.contains(">{move}</text>\n<use href='#bird{bird}-{move}-0_")
       for phase in 0..4 {
-        expect source.count("href='#bird{bird}-{move}-{phase}'") == 1
+        expect source.count("href='#bird{bird}-{move}-{phase}_") == 1
       }
     }
   }

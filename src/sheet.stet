@@ -16,8 +16,8 @@ pub data Placement { stamp: Stamp, corner: Point }
 // Later placements cover earlier ones.
 pub type Scene = List<Placement>
 
-// The pixels of every stamp.
-pub type Atlas { canvases: Map<Stamp, Canvas> }
+// The pixels of every stamp, and a hash of them all that tells one colony's from another's.
+pub type Atlas { canvases: Map<Stamp, Canvas>, pub readonly fingerprint: Int }
 
 pub fn Atlas.new(colony: Colony) -> Atlas {
   claim has_true_likenesses(result.canvases, colony)
@@ -37,7 +37,9 @@ pub fn Atlas.new(colony: Colony) -> Atlas {
     canvases[:ledge(waves)] = stage.draw_ledge(colony.timetable.head_count, waves)
   }
 
-  Atlas { canvases }
+  var hash: u64 = 0
+  for _, canvas in canvases { hash = canvas.hash(hash) }
+  Atlas { canvases, fingerprint: Int(hash >> 1) }  // An address in SVG can take an Int, but no u64.
 }
 
 // Each bird's sprites are drawn from that penguin, acting its own excuse.

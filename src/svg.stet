@@ -9,11 +9,12 @@ const animation_zoom = 4
 
 pub fn hex(color: Color) -> Text { "#{color.hex(6)}" }
 
-// `place` spells these out too, since a `use` can't be given its address as text.
-fn id(stamp: Stamp) -> Text {
+// Pictures that are pasted into one web page share their ids, so each ends in its atlas's
+// fingerprint. `place` spells these out too, since a `use` can't be given its address as text.
+fn id(stamp: Stamp, atlas: Atlas) -> Text {
   match stamp {
-    :sprite(bird, move, phase) => "bird{bird}-{move}-{phase}"
-    :ledge(waves) => "ledge{waves}"
+    :sprite(bird, move, phase) => "bird{bird}-{move}-{phase}_{atlas.fingerprint}"
+    :ledge(waves) => "ledge{waves}_{atlas.fingerprint}"
   }
 }
 
@@ -47,20 +48,22 @@ pub fn definitions(scenes: [Scene], atlas: Atlas) -> Html {
 
   for stamp in seen {
     paths = pixels(atlas.canvas(stamp))
-    groups.push("<g id='{id(stamp)}' shape-rendering='crispEdges'>{paths}</g>\n")
+    groups.push("<g id='{id(stamp, atlas)}' shape-rendering='crispEdges'>{paths}</g>\n")
   }
 
   "<defs>\n{groups}</defs>\n"
 }
 
 // Draws a scene with its top left corner at x and y.
-pub fn place(scene: Scene, x: Int, y: Int) -> Html {
+pub fn place(scene: Scene, atlas: Atlas, x: Int, y: Int) -> Html {
   var uses = List<Html>()
   for placement in scene {
     (left, top) = (x + placement.corner.x, y + placement.corner.y)
     uses.push(match placement.stamp {
-      :sprite(bird, move, phase) => "<use href='#bird{bird}-{move}-{phase}' x='{left}' y='{top}'/>"
-      :ledge(waves) => "<use href='#ledge{waves}' x='{left}' y='{top}'/>"
+      :sprite(bird, move, phase) => {
+        "<use href='#bird{bird}-{move}-{phase}_{atlas.fingerprint}' x='{left}' y='{top}'/>"
+      }
+      :ledge(waves) => "<use href='#ledge{waves}_{atlas.fingerprint}' x='{left}' y='{top}'/>"
     })
   }
 
@@ -84,7 +87,7 @@ pub fn clean(title: Str, grid: Sheet, atlas: Atlas) -> Text {
   var body = definitions(grid.cells, atlas)
   for index, scene in grid.cells {
     corner = grid.corner(index)
-    body.add(place(scene, corner.x, corner.y))
+    body.add(place(scene, atlas, corner.x, corner.y))
   }
 
   document(title, grid.width(), grid.height(), 1, body)
@@ -96,7 +99,7 @@ pub fn animation(title: Str, grid: Sheet, atlas: Atlas) -> Text {
   (width, height) = (grid.cell_width, grid.cell_height)
   count = grid.cells.size
   var strip = List<Html>()
-  for index, scene in grid.cells { strip.push(place(scene, 0, index * height)) }
+  for index, scene in grid.cells { strip.push(place(scene, atlas, 0, index * height)) }
   body: Html = """
     {definitions(grid.cells, atlas)}
     <style>@keyframes play \{ to \{ transform: translateY(var(--travel)) } }</style>

@@ -73,14 +73,14 @@ pub fn draw(colony: Colony, atlas: Atlas) -> Text {
   var body = svg.definitions(frames(colony).map(frame => sheet.scene_of(frame)), atlas)
   sea_corner = Point { x: branch.corner.x, y: branch.bottom() }
   body.add(deep_sea.draw(colony.seed, sea_corner, frame_width, sea_bed - branch.bottom()))
-  for column in [main, branch] { body.add(ledges(column)) }
+  for column in [main, branch] { body.add(ledges(column, atlas)) }
   for column in [main, branch] { body.add(tick_edges(colony, column)) }
   body.add(branch_lines(colony, main, branch))
   body.add(loop_lines(colony, main))
   body.add(interchanges(colony, main))
   for column in [main, branch] {
     body.add(ticks(colony, column))
-    body.add(birds(column))
+    body.add(birds(column, atlas))
   }
 
   body.add(loop_names(colony, main))
@@ -89,19 +89,19 @@ pub fn draw(colony: Colony, atlas: Atlas) -> Text {
   lettering.poster(colony, "A map of who slipped behind whom", width, height, body)
 }
 
-fn ledges(column: Column) -> Html {
+fn ledges(column: Column, atlas: Atlas) -> Html {
   var drawn = List<Html>()
   for row, frame in column.rows {
-    drawn.push(svg.place([sheet.ledge_in(frame)], column.corner.x, column.top(row)))
+    drawn.push(svg.place([sheet.ledge_in(frame)], atlas, column.corner.x, column.top(row)))
   }
 
   Html.join(drawn)
 }
 
-fn birds(column: Column) -> Html {
+fn birds(column: Column, atlas: Atlas) -> Html {
   var drawn = List<Html>()
   for row, frame in column.rows {
-    drawn.push(svg.place(sheet.birds_in(frame), column.corner.x, column.top(row)))
+    drawn.push(svg.place(sheet.birds_in(frame), atlas, column.corner.x, column.top(row)))
   }
 
   Html.join(drawn)

@@ -216,7 +216,7 @@ test "at a station that's named after an excuse, the bird at the edge is making 
 
     leader = on_ledge.max_by(tag => spot_of(tag).x) else panic("nobody is at {station}")
     bird = colony.penguins.find_where(penguin => penguin.excuse == excuse) else panic("not cast")
-    expect attribute(leader, "href") == "#bird{bird}-excuse-0"
+    expect attribute(leader, "href").cut('_').0 == "#bird{bird}-excuse-0"
   }
 }
 

@@ -36,7 +36,9 @@ def words_in(path, tag):
 
 
 def placements(path):
-    return [use.attrib for use in xml.parse(path).iter(SVG + "use")]
+    """Leaves out the fingerprint that ends each address, which follows the sprites' pixels."""
+    uses = xml.parse(path).iter(SVG + "use")
+    return [use.attrib | {"href": use.get("href").partition("_")[0]} for use in uses]
 
 
 # The plain colony's printed cast changes nothing.

@@ -1,10 +1,12 @@
 #!/bin/sh
 # A run with no cast and no diver prints and saves the bytes that it did before there were any.
 # These checksums came from that version, so they must not be updated to match a change.
+# It had no fingerprints at the ends of the SVGs' ids, so those are taken off first.
 set -e
 
 expect() {
   "$PROGRAM" "$1" "$2" -o "plain-$1-$2" > summary
+  sed -i "s/_[0-9][0-9]*'/'/g" "plain-$1-$2"/*.svg
   found=$(LC_ALL=C; cat summary "plain-$1-$2"/* | cksum)
   if [ "$found" != "$3" ]; then
     echo "seed $1 with $2 birds gave $found, not $3"

@@ -99,11 +99,11 @@ def played_frames(path):
 
     frames = []
     for use in strip:
-        if ledge := re.fullmatch(r"#ledge(\d)", use.get("href")):
+        if ledge := re.fullmatch(r"#ledge(\d)_\d+", use.get("href")):
             assert (use.get("x"), int(use.get("y"))) == ("0", len(frames) * height), path
             frames.append((int(ledge[1]), {}))
         else:
-            bird, move, phase = use.get("href").removeprefix("#bird").split("-")
+            bird, move, phase = re.fullmatch(r"#bird(\d+)-(\w+)-(\d)_\d+", use.get("href")).groups()
             frames[-1][1][int(bird)] = int(use.get("x")), move, int(phase)
 
     # Each is shown once for 130 ms, and the first comes straight after the last.

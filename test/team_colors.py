@@ -47,8 +47,12 @@ REPAINT |= {shaded(was): shaded(now) for was, now in REPAINT.items()}
 
 
 def read_svg(path, repaint):
-    """Returns each stamp's pixels by its id, and then every other element."""
-    root = xml.parse(path).getroot()
+    """Returns each stamp's pixels by its id, and then every other element.
+
+    The fingerprint that ends each id is left out, since it follows the colors.
+    """
+    with open(path, "rb") as file:
+        root = xml.fromstring(re.sub(rb"_\d+'", b"'", file.read()))
     definitions = root.find(f".//{SVG}defs")
     stamps = {
         group.get("id"): {
