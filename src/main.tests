@@ -421,3 +421,24 @@ test "the seed gives nobody a color that another bird's code counts as" with sce
     expect (run.exit_code, run.stdout, run.stderr) == (0, printed, "")
   })
 }
+
+test "a name can't be given twice by spelling its accent another way" with scenarios {
+  with_tool(() => {
+    write_file("cast.txt", "Zo\u{eb}\nBen\nzoe\u{308}\n")
+    expect refusal("7 3 --cast cast.txt")
+      == "penguins: --cast: line 3: an earlier bird has that name\n"
+  })
+}
+
+test "the diver is found by either spelling, and is printed as the file has it" with scenarios {
+  with_tool(() => {
+    (written, typed) = each(("Zoe\u{308}", "zo\u{eb}"), ("Zo\u{eb}", "ZOe\u{308}"))
+    write_file("cast.txt", "Ann\n{written}\n")
+    run = run_command("7 3 --cast cast.txt --print-cast --diver {typed}")
+    expect (run.exit_code, run.stderr) == (0, "")
+    expect run.stdout
+      == "Ann, violet, feet, bobble\n{written}, red, bow, cap\nWilf, blue, moonwalk, tuft\n"
+    expect run_command("7 2 --cast cast.txt --diver {typed}").stdout.lines()[2]
+      == "{written} dives from stop 5"
+  })
+}
