@@ -1,5 +1,6 @@
 // The cast: what each penguin is called, how it looks and how it gets out of going first.
 import random
+import unicode
 import ./canvas { Color }
 import ./casting
 import ./palette { squared_distance }
@@ -16,15 +17,18 @@ pub type Colony {
   claim @diver < @penguins.size
   claim @penguins.size == @timetable.head_count
   claim @station_names.size == @timetable.stops.size
-  // No two penguins share a name, a color or an excuse. In a name, A to Z match a to z.
+  // No two penguins share a name, a color or an excuse.
   claim every b in 0..@penguins.size {
     every a in 0..b { can_be_told_apart(@penguins[a], @penguins[b]) }
   }
 
 spec fn can_be_told_apart(a: Penguin, b: Penguin) -> Bool {
-  a.name.lower_ascii() != b.name.lower_ascii()
-    and a.route.color() != b.route.color()
-    and a.excuse != b.excuse
+  not is_same_name(a.name, b.name) and a.route.color() != b.route.color() and a.excuse != b.excuse
+}
+
+// Names are compared in their composed form, in which A to Z then match a to z.
+spec fn is_same_name(a: Str, b: Str) -> Bool {
+  unicode.nfc(a).lower_ascii() == unicode.nfc(b).lower_ascii()
 }
 
 pub data Penguin { name: Text, route: Route, excuse: Excuse, build: Build }
@@ -45,7 +49,7 @@ pub spec fn are_compatible(roles: [Role]) -> Bool {
 }
 
 pub spec fn clash(a: Role, b: Role) -> Bool {
-  (a.name is some(one) and b.name is some(other) and one.lower_ascii() == other.lower_ascii())
+  (a.name is some(one) and b.name is some(other) and is_same_name(one, other))
     or (a.route is not none and a.route?.color() == b.route?.color())
     or (a.excuse is not none and a.excuse == b.excuse)
 }
@@ -289,9 +293,7 @@ spec fn plays(penguin: Penguin, role: Role) -> Bool {
 }
 
 spec fn keeps_the_rest(was: Penguin, now: Penguin, own: Role, roles: [Role]) -> Bool {
-  is_name_taken = any role in roles {
-    role.name is some(name) and name.lower_ascii() == was.name.lower_ascii()
-  }
+  is_name_taken = any role in roles { role.name is some(name) and is_same_name(name, was.name) }
 
   is_route_taken = any role in roles {
     role.route is some(route) and apparent(route.color()) == apparent(was.route.color())
@@ -317,7 +319,7 @@ pub fn Colony.with_diver(self, name: [u8]) -> Colony? {
 }
 
 spec fn is_called(penguin: Penguin, name: [u8]) -> Bool {
-  penguin.name.bytes.equals_no_case_ascii(name)
+  name.utf8() is some(text) and is_same_name(penguin.name, text)
 }
 
 fn cast_excuses(head_count: HeadCount, edit rng: random.Rng) -> List<Excuse> {
