@@ -14,8 +14,9 @@ None.
    It forks at the middle stop of the diver's turn, in the map, the animation and the clean sheets
    alike, and the whole branch is on the page.
 6. The clean sheets have no lines, and cut apart on an even grid without cutting a penguin.
-7. No two penguins share a name, a color or an excuse. In a name, A to Z match a to z. Two colors
-   are the same if their red, green and blue are, whether each is a word or a code.
+7. No two penguins share a name, a color or an excuse. Names are compared in NFC, in which A to Z
+   then match a to z. Two colors are the same if their red, green and blue are, whether each is a
+   word or a code.
 8. A penguin has the same name, color and excuse in every picture, in the map's key and in what's
    printed, and each station's name is beside its own stop. A name appears as it was written, and
    never runs into a sprite or another label, or off the page. It may be set smaller, but is never

@@ -43,6 +43,10 @@ A name has up to 20 code points, with no commas or control characters. `--help` 
 words. In names and words, A to Z match a to z. Spaces around fields, blank lines, Windows line ends
 and a leading byte-order mark are ignored.
 
+Names are compared in Unicode's composed form (NFC), in the file and for `--diver`, so `Zoë` is one
+name whether its `ë` is one code point or two. It's still counted, printed and drawn as written.
+Other look-alikes count as different names, such as `Ann` with a Latin A and with a Cyrillic one.
+
 On the posters, a name is set smaller if it has to be, and keeps to its room. It isn't stretched if
 it's in the letters, accents and everyday punctuation of Latin, Greek, Cyrillic, Hebrew, Arabic,
 Armenian, Georgian, Chinese, Japanese or Korean, or in common signs and emoji. The width of any
@@ -86,8 +90,8 @@ a sprite looks like, what color is painted, and which frames and lines go in whi
 
 For every seed, head count, cast and diver:
 - **The cast.** No two penguins share a name, a color or an excuse. `Dot` and `dot` count as one
-  name, and `red` and `#e32630` as one color. Each bird's sprites are drawn from that penguin and
-  its own excuse.
+  name, as do the two spellings of `Zoë`, and `red` and `#e32630` count as one color. Each bird's
+  sprites are drawn from that penguin and its own excuse.
 - **Your own cast.** Whatever was read from the file is obeyed, and an open field keeps its plain
   value unless another bird was given it, or a code that counts as it. Nobody's body or place at any
   stop changes. The station in the middle of a turn is named for that bird's final excuse, and the
@@ -126,7 +130,7 @@ For every seed, head count, cast and diver:
   frame's poses and places, and nothing else. Each bird's 40 x 40 square is wholly inside the cell.
 
 The proofs trust src/stage.stet for where the places and the brink are, and rely on the claims of
-the `random` library. They don't rule out a panic.
+the `random` and `unicode` libraries. They don't rule out a panic.
 
 ## What's only tested
 - **Saved seeds.** Four seeds give the colonies that they always have, at every head count, and one

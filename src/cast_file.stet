@@ -1,6 +1,6 @@
 // A cast as text, with a line for each bird in turn order: name, color, excuse, headwear.
 import unicode
-import ./colony { ColorCode, Excuse, Headwear, NamedColor, Penguin, Role, Route }
+import ./colony { ColorCode, Excuse, Headwear, NamedColor, Penguin, Role, Route, name_key }
 import ./timetable { HeadCount }
 
 const max_name_length = 20  // in code points
@@ -63,7 +63,7 @@ fn next_role(line: Str, earlier: [Role], head_count: HeadCount) -> Role {
 fn shared_field(a: Role, b: Role) -> Field? {
   claim (result is not none) == colony.clash(a, b)
 
-  if a.name is some(one) and b.name is some(other) and one.lower_ascii() == other.lower_ascii() {
+  if a.name is some(one) and b.name is some(other) and name_key(one) == name_key(other) {
     return :name
   }
 

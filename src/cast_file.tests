@@ -24,6 +24,11 @@ test "only A to Z match a to z, and headwear may repeat" {
   expect parse("Zoë,,,cap\nZOË,,,cap", 2).size == 2
 }
 
+test "names are composed before A to Z are matched, and other look-alikes are different names" {
+  (one, other) = each(("E\u{301}", "e\u{301}"), ("Ann", "\u{410}nn"), ("Fifi", "Fi\u{fb01}"))
+  expect parse("{one}\n{other}", 2) == [Role { name: one }, Role { name: other }]
+}
+
 test "a color may be a code, in capitals or small letters, among color words" {
   expect parse("Ann, #00205B, tea\n,red\n,\t#FfB81c \n,#000000\n,#ffffff", 5) == [
     Role { name: "Ann", route: :code(0x00205b), excuse: :tea },
@@ -45,32 +50,34 @@ fn mistake(text: Str) -> (Int, Problem)? {
 }
 
 test mistake {
-  "a,red,tea,cap,"                    => (1, :too_many_fields)
-  "\n,,,,"                            => (2, :too_many_fields)
-  "Bartholomew Fitzroy X"             => (1, :long_name)
-  "e\u{301}".repeat(11)               => (1, :long_name)
-  "a\tb"                              => (1, :control_character)
-  "a\rb"                              => (1, :control_character)
-  "a\u{0}"                            => (1, :control_character)
-  "\u{c}a"                            => (1, :control_character)
-  "a\u{7f}"                           => (1, :control_character)
-  "a\u{9f}"                           => (1, :control_character)
-  ",Mauve"                            => (1, :unknown(:color, "Mauve"))
-  ",pin\u{212a}"                      => (1, :unknown(:color, "pin\u{212a}"))
-  ",tea"                              => (1, :unknown(:color, "tea"))
-  ",,warm_up"                         => (1, :unknown(:excuse, "warm_up"))
-  ",,,bobble_hat"                     => (1, :unknown(:headwear, "bobble_hat"))
-  "Zoë\nBen\n zOë"                    => (3, :repeated(:name))
-  "Ann, teal\n\nBen, Teal\nCy, mauve" => (3, :repeated(:color))
-  ",#00205b\n,#00205B"                => (2, :repeated(:color))
-  ",red\n,#E32630"                    => (2, :repeated(:color))
-  ",#00807f\n\n,teal"                 => (3, :repeated(:color))
-  ",red\n,#e32631"                    => none
-  ",,#00205b"                         => (1, :unknown(:excuse, "#00205b"))
-  ",,,#00205b"                        => (1, :unknown(:headwear, "#00205b"))
-  ",,nap\r\n\r\n,,NAP"                => (3, :repeated(:excuse))
-  "a\nb\nc\n\n,\nb"                   => (5, :too_many_birds(3))
-  "a\nb\nc\n\n"                       => none
+  "a,red,tea,cap,"                     => (1, :too_many_fields)
+  "\n,,,,"                             => (2, :too_many_fields)
+  "Bartholomew Fitzroy X"              => (1, :long_name)
+  "e\u{301}".repeat(11)                => (1, :long_name)
+  "a\tb"                               => (1, :control_character)
+  "a\rb"                               => (1, :control_character)
+  "a\u{0}"                             => (1, :control_character)
+  "\u{c}a"                             => (1, :control_character)
+  "a\u{7f}"                            => (1, :control_character)
+  "a\u{9f}"                            => (1, :control_character)
+  ",Mauve"                             => (1, :unknown(:color, "Mauve"))
+  ",pin\u{212a}"                       => (1, :unknown(:color, "pin\u{212a}"))
+  ",tea"                               => (1, :unknown(:color, "tea"))
+  ",,warm_up"                          => (1, :unknown(:excuse, "warm_up"))
+  ",,,bobble_hat"                      => (1, :unknown(:headwear, "bobble_hat"))
+  "e\u{323}\u{302}\ne\u{302}\u{323}"   => (2, :repeated(:name))
+  "\u{d55c}\n\u{1112}\u{1161}\u{11ab}" => (2, :repeated(:name))
+  "Zoë\nBen\n zOë"                     => (3, :repeated(:name))
+  "Ann, teal\n\nBen, Teal\nCy, mauve"  => (3, :repeated(:color))
+  ",#00205b\n,#00205B"                 => (2, :repeated(:color))
+  ",red\n,#E32630"                     => (2, :repeated(:color))
+  ",#00807f\n\n,teal"                  => (3, :repeated(:color))
+  ",red\n,#e32631"                     => none
+  ",,#00205b"                          => (1, :unknown(:excuse, "#00205b"))
+  ",,,#00205b"                         => (1, :unknown(:headwear, "#00205b"))
+  ",,nap\r\n\r\n,,NAP"                 => (3, :repeated(:excuse))
+  "a\nb\nc\n\n,\nb"                    => (5, :too_many_birds(3))
+  "a\nb\nc\n\n"                        => none
 }
 
 test "whatever is nearly a code is an unknown color" {
@@ -113,6 +120,9 @@ const awkward_names: List<Text> = [
   "dot",
   "SVEN",
   "Pip",
+  "\u{212a}ip",
+  "Zo\u{eb}",
+  "zoe\u{308}",
   "\u{2028}",
   "\u{fffe}",
 ]

@@ -27,9 +27,12 @@ spec fn can_be_told_apart(a: Penguin, b: Penguin) -> Bool {
 }
 
 // Names are compared in their composed form, in which A to Z then match a to z.
-spec fn is_same_name(a: Str, b: Str) -> Bool {
-  unicode.nfc(a).lower_ascii() == unicode.nfc(b).lower_ascii()
-}
+spec fn is_same_name(a: Str, b: Str) -> Bool { key_of(a) == key_of(b) }
+
+spec fn key_of(name: Str) -> [u8] { unicode.nfc_spec(name).lower_ascii() }
+
+// Two names are the same just if these are equal. A name is still kept as it was written.
+pub fn name_key(name: Str) -> Text { unicode.nfc(name).lower_ascii() }
 
 pub data Penguin { name: Text, route: Route, excuse: Excuse, build: Build }
 
@@ -180,7 +183,7 @@ pub fn Colony.new(seed: u64, head_count: HeadCount) -> Colony {
 
   // The lists have no repeats, so nor does a sample of one.
   prove every b in 0..head_count {
-    every a in 0..b { cast[a].lower_ascii() != cast[b].lower_ascii() }
+    every a in 0..b { not is_same_name(cast[a], cast[b]) }
   }
 
   prove every b in 0..head_count {
@@ -249,11 +252,9 @@ pub fn Colony.recast(self, roles: [Role]) -> Colony {
   }
 
   all_roles = List.filled_by(@penguins.size, bird => roles.get(bird) else Role {})
-  cast = casting.share_out(
-    @penguins.map(penguin => penguin.name),
-    all_roles.map(role => role.name),
-    name => name.lower_ascii(),
-  )
+  plain_names = @penguins.map(penguin => keyed(penguin.name))
+  given_names = all_roles.map(role => role.name.map(name => keyed(name)))
+  cast = casting.share_out(plain_names, given_names, name => name.key)
   routes = casting.share_out(
     @penguins.map(penguin => penguin.route),
     all_roles.map(role => role.route),
@@ -265,7 +266,19 @@ pub fn Colony.recast(self, roles: [Role]) -> Colony {
     excuse => excuse,
   )
 
-  prove cast.all_distinct(name => name.lower_ascii())
+  prove every bird, name in plain_names {
+    name.written == @penguins[bird].name and name.key == key_of(name.written)
+  }
+
+  prove every bird, given in given_names {
+    given?.written == all_roles[bird].name
+      and (given is not some(name) or name.key == key_of(name.written))
+  }
+
+  prove plain_names.all_distinct(name => name.key)
+  prove casting.has_no_repeats(given_names, name => name.key)
+  prove cast.all_distinct(name => name.key)
+  prove every name in cast { name.key == key_of(name.written) }
   prove casting.has_no_repeats(all_roles.map(role => role.route), route => route.color())
   prove routes.all_distinct(route => route.color())
   prove excuses.all_distinct(excuse => excuse)
@@ -279,10 +292,18 @@ pub fn Colony.recast(self, roles: [Role]) -> Colony {
   penguins = List.filled_by(@penguins.size, bird => {
     plain = @penguins[bird].build
     build = Build { ..plain, headwear: all_roles[bird].headwear else plain.headwear }
-    Penguin { name: cast[bird], route: routes[bird], excuse: excuses[bird], build }
+    Penguin { name: cast[bird].written, route: routes[bird], excuse: excuses[bird], build }
   })
 
   Colony { ..self, penguins, station_names: stations.follow_excuses(@station_names, excuses) }
+}
+
+data KeyedName { written: Text, key: Text }
+
+fn keyed(name: Str) -> KeyedName {
+  claim result.written == name and result.key == key_of(name)
+
+  KeyedName { written: name, key: name_key(name) }
 }
 
 spec fn plays(penguin: Penguin, role: Role) -> Bool {
@@ -314,7 +335,8 @@ pub fn Colony.with_diver(self, name: [u8]) -> Colony? {
       and identical(chosen, Colony { ..self, diver: chosen.diver })
   }
 
-  diver = try @penguins.find_where(penguin => penguin.name.equals_no_case_ascii(name))
+  wanted = name_key(try name.utf8())
+  diver = try @penguins.find_where(penguin => name_key(penguin.name) == wanted)
   Colony { ..self, diver }
 }
 

@@ -83,6 +83,18 @@ test "the diver is the first bird, or the one that's named, in capitals or not" 
   ) == [0, 1, 2, none, none, none, none]
 }
 
+test "a name that composes to another bird's takes it from that bird" {
+  // U+212A, the Kelvin sign, is K in its composed form. Seed 42's second bird is Kip.
+  cast = Colony(42, 16).recast([Role { name: "\u{212a}ip" }])
+  expect cast.penguins[..2].map(penguin => penguin.name) == ["\u{212a}ip", "Clive"]
+  expect cast.with_diver("kip")?.diver == 0
+}
+
+test "a diver's name that isn't UTF-8 is nobody's" {
+  cast = Colony(7, 2).recast([Role { name: "Zo\u{fffd}" }, Role { name: "Zoë" }])
+  expect cast.with_diver(['Z', 'o', 0xeb]) is none
+}
+
 test "open roles leave the plain colony as it is" (seed: u64, head_count: HeadCount, count: u8) {
   plain = Colony(seed, head_count)
   expect plain.recast(List.filled(Int(count) % (head_count + 1), Role {})) == plain
