@@ -442,3 +442,12 @@ test "the diver is found by either spelling, and is printed as the file has it" 
       == "{written} dives from stop 5"
   })
 }
+
+test "a name that would turn the words after it around is refused by its line" with scenarios {
+  with_tool(() => {
+    write_file("cast.txt", "Cy\nAnn \u{202e}neB\n")
+    expect refusal("7 3 --cast cast.txt")
+      == "penguins: --cast: line 2: "
+        + "a name can't have a text-direction control (U+202A to U+202E, or U+2066 to U+2069)\n"
+  })
+}
