@@ -1,3 +1,4 @@
+import unicode
 import ./colony { Colony }
 
 test "spaces, blank lines, Windows line ends and a byte-order mark are ignored" {
@@ -78,6 +79,24 @@ test mistake {
   ",,nap\r\n\r\n,,NAP"                 => (3, :repeated(:excuse))
   "a\nb\nc\n\n,\nb"                    => (5, :too_many_birds(3))
   "a\nb\nc\n\n"                        => none
+}
+
+// Of Unicode's direction controls, only the three marks have no effect that lasts until it's ended.
+// Hebrew and Arabic names may need those.
+test "of all characters, a name refuses just the controls and those that redirect what follows" {
+  set_time_limit(120s)
+  ends = unicode.property_ranges("Bidi_Control") else panic("it's one of Unicode's properties")
+  var misjudged = List<Text>()
+  for code in 0..=0x10ffff {
+    character = Char.of(u32(code)) else continue
+    redirects = ends.chunks(2).any(run => run[0] <= code <= run[1])
+      and character is not '\u{61c}' | '\u{200e}' | '\u{200f}'
+    is_control = code < 0x20 or 0x7f <= code <= 0x9f
+    name = parse_name("a{character}b") catch _ { none }
+    if (name is none) != (redirects or is_control) { misjudged.push(code.hex(4)) }
+  }
+
+  expect misjudged.join(" ") == ""
 }
 
 test "whatever is nearly a code is an unknown color" {
