@@ -39,9 +39,10 @@ A cast is UTF-8 text with a line for each bird, in turn order: `name, color, exc
     , red, moonwalk, crest
     Ann, #00205b
 
-A name has up to 20 code points, with no commas or control characters. `--help` lists the other
-words. In names and words, A to Z match a to z. Spaces around fields, blank lines, Windows line ends
-and a leading byte-order mark are ignored.
+A name has up to 20 code points, with no commas or control characters, and none of the
+text-direction controls U+202A to U+202E and U+2066 to U+2069. `--help` lists the other words. In
+names and words, A to Z match a to z. Spaces around fields, blank lines, Windows line ends and a
+leading byte-order mark are ignored.
 
 Names are compared in Unicode's composed form (NFC), in the file and for `--diver`, so `Zoë` is one
 name whether its `ë` is one code point or two. It's still counted, printed and drawn as written.
@@ -142,7 +143,7 @@ the `random` and `unicode` libraries. They don't rule out a panic.
   diver, each id means one drawing, and the style sheets are all the same.
 - **The cast file.** How it's read, each refusal and its line, the words in the help, and who gets
   which spare value. A printed cast, fed back, gives the same colony and the same files. Refusals
-  and `--print-cast` make no folder.
+  and `--print-cast` make no folder. Every character is tried in a name.
 - **Wearing a code.** With 16 birds in codes, all 12 pictures are the ones that color words give,
   with each color and its shade repainted, and nothing else changed but the pale ones' edges and
   cores. The codes include black, white and the colors of the backgrounds.

@@ -15,6 +15,7 @@ pub type Problem =
   | too_many_fields
   | long_name
   | control_character
+  | direction_control
   | unknown(field: Field, word: Text)
   | repeated(field: Field)
 
@@ -25,6 +26,7 @@ pub table Problem.message(self) -> Text {
   :too_many_fields            => "a bird has at most four fields: name, color, excuse, headwear"
   :long_name                  => "a name has at most {max_name_length} characters"
   :control_character          => "a name can't have a control character"
+  :direction_control          => "a name can't have a text-direction control (U+202A to U+202E, or U+2066 to U+2069)"
   :unknown(field, word)       => "unknown {field} \"{word}\" (see --help)"
   :repeated(field)            => "an earlier bird has that {field}"
 }
@@ -89,6 +91,11 @@ fn parse_name(name: Str) -> Text? {
   if name.char_count() > max_name_length { fail Problem.long_name }
   if name.char_list().any(each => unicode.category(each) == :control) {
     fail Problem.control_character
+  }
+
+  // These would carry on into the words that follow the name.
+  if name.char_list().any(each => each is '\u{202a}'..='\u{202e}' | '\u{2066}'..='\u{2069}') {
+    fail Problem.direction_control
   }
 
   name
