@@ -38,7 +38,6 @@ pub fn share_out<T: Copy + Equal, K: Equal>(plain: [T], given: [T?], key: fn(T) 
 
   spec kept = held
   for bird in 0..held.size {
-    invariant held.size == kept.size
     invariant every at in 0..held.size {
       if kept[at] is not none {
         held[at] == kept[at]
