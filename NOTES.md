@@ -1,49 +1,36 @@
 # Notes
 
-## Open questions
-None.
-
 ## Rules that must always hold
 1. The loop has no seam: its last frame leads into its first as any frame leads into the next.
    That goes for the birds' places, their poses and the sea.
 2. Every penguin spends equally long at the edge.
 3. Nobody jumps or shares a place. A penguin stays put, or swaps with the one beside it.
-4. The map matches the frames: each line runs through its own penguin in every frame, and there's an
-   interchange at every swap and nowhere else.
+4. The map matches the frames: each line runs through its own penguin in every frame, there's an
+   interchange at every swap and nowhere else, and each station's name is beside its own stop.
 5. In the other ending, everyone steps back at once except the diver, whose line ends in the sea.
    It forks at the middle stop of the diver's turn, in the map, the animation and the clean sheets
    alike, and the whole branch is on the page.
 6. The clean sheets have no lines, and cut apart on an even grid without cutting a penguin.
 7. No two penguins share a name, a color or an excuse. Names are compared in NFC, in which A to Z
    then match a to z. Two colors are the same if their red, green and blue are, whether each is a
-   word or a code.
-8. A penguin has the same name, color and excuse in every picture, in the map's key and in what's
-   printed, and each station's name is beside its own stop. A name appears as it was written, and
-   never runs into a sprite or another label, or off the page. It may be set smaller, but is never
-   stretched, unless it has one of the unusual characters that README.md lists.
-9. A seed and a head count always give the same plain colony, in later versions too. A run without
-   `--cast`, `--diver` or `--print-cast` prints and saves the same bytes as before there were any,
-   but for the fingerprint that ends each id in an SVG.
-10. Whatever the cast file gives is obeyed. A printed cast, fed back with the same seed, head count
-    and diver, saves the same files.
-11. No cast or diver moves anyone in the loop, or changes a body.
-12. A refusal exits with 2, prints only to standard error, and makes no folder.
-13. A bird that's given a code wears exactly that color in every picture, SVG and PPM alike, and
-    its line on the map is that color too. A bird has a code only if the cast file gives it one.
-14. A run whose cast has no code prints and saves the same bytes as before there were codes,
-    apart from the help, those fingerprints, and how names are fitted and compared.
-15. No open color is one that another bird's code counts as: the nearest of the 16, if that's at
-    most 70 away.
-16. On the posters, whatever is painted in a pale color has a thin dark edge, sprites aside, and a
+   word or a code. Nor is an open color one that another bird's code counts as: the nearest of the
+   16, if that's at most 70 away.
+8. A penguin has the same name, the same excuse and exactly the same color in every picture, SVG
+   and PPM alike, on its line, in the map's key and in what's printed.
+9. A name appears as it was written, and never runs into a sprite or another label, or off the
+   page. It may be set smaller, but is never stretched, unless it has an unusual character.
+10. A seed and a head count always give the same plain colony, in later versions too, and the same
+    run always gives the same bytes.
+11. Whatever the cast file gives is obeyed, and a bird has a code only if the file gives it one. No
+    cast or diver moves anyone in the loop, or changes a body.
+12. A printed cast, fed back with the same seed, head count and diver, saves the same files.
+13. A refusal exits with 2, prints only to standard error, and makes no folder.
+14. On the posters, whatever is painted in a pale color has a thin dark edge, sprites aside, and a
     branch never looks like its own main line. No other color, and no other picture, has an edge.
-17. Every SVG looks the same beside any others in one web page as it does alone, and the same run
-    always gives the same bytes.
+15. Every SVG looks the same beside any others in one web page as it does alone.
 
 ## Other rules
-- A colony has 2 to 16 birds, the map shows only the stops, and the files are replaced one at a
-  time. The owner has settled all three.
-- A code that's exactly one of the 16 is still printed as a code, and a bird may wear the PPM's
-  background, `#e4f2f7`. The owner has settled both.
+- A code that's exactly one of the 16 is still printed as a code.
 - In a plain colony, the moonwalk, the bow and the feet are cast before any other excuse, so one of
   three or more has them all. A cast file can leave them out.
 - The station in the middle of a bird's turn at the edge is named after its final excuse. The others
@@ -58,8 +45,8 @@ None.
 - If the first bird's name begins with U+FEFF, the printed cast has a byte-order mark before it, so
   that the name is read back whole.
 - XML can't hold U+FFFE or U+FFFF, so in a name on a poster each is shown as U+FFFD.
-- The output folder is made if it's missing, and pictures of the same names in it are replaced. If
-  one of those names is a symbolic link, it's left alone and the save fails.
+- The output folder is made if it's missing, and pictures of the same names in it are replaced, one
+  at a time. If one of those names is a symbolic link, it's left alone and the save fails.
 - The exit code is 2 for a wrong argument. It's 1 if a picture can't be saved, and those that were
   saved before it stay. If they're all saved but the summary can't be printed, it's 101, or 141 for
   a closed pipe.
