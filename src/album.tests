@@ -1,4 +1,5 @@
-import ./colony { ColorCode, Excuse, Headwear, Role, Route }
+import ./colony { Excuse, Headwear, Role }
+import ./colors { ColorCode, Route }
 import ./tracing { attribute, number, tags, without_sprites }
 
 // A line or a filled outline. `stroke` is 0 wide if it's only filled.
@@ -69,6 +70,7 @@ test "all that's painted in a bird's color has an edge under it, just if that's 
 test "a color is pale from exactly 2,100" {
   set_time_limit(120s)
   for color in [0xd2d2d2, 0xbeff00, 0xf3f8fa, 0xffffff] { expect_edges(ColorCode(color), true) }
+
   for color in [0xd2d2d1, 0xbdff02, 0xf7c400, 0x1b2236] { expect_edges(ColorCode(color), false) }
 }
 

@@ -1,6 +1,7 @@
 // A cast as text, with a line for each bird in turn order: name, color, excuse, headwear.
 import unicode
-import ./colony { ColorCode, Excuse, Headwear, NamedColor, Penguin, Role, Route, name_key }
+import ./colony { Excuse, Headwear, Penguin, Role, name_key }
+import ./colors { ColorCode, NamedColor, Route }
 import ./timetable { HeadCount }
 
 const max_name_length = 20  // in code points

@@ -1,9 +1,8 @@
 // The cast: what each penguin is called, how it looks and how it gets out of going first.
 import random
 import unicode
-import ./canvas { Color }
 import ./casting
-import ./palette { squared_distance }
+import ./colors { NamedColor, Route, counts_as, look_alike_or_itself }
 import ./stations
 import ./timetable { HeadCount, Timetable }
 
@@ -55,71 +54,6 @@ pub spec fn clash(a: Role, b: Role) -> Bool {
   (a.name is some(one) and b.name is some(other) and is_same_name(one, other))
     or (a.route is not none and a.route?.color() == b.route?.color())
     or (a.excuse is not none and a.excuse == b.excuse)
-}
-
-// A bird's color, as it was asked for. A code can be the very color that a word names, so compare
-// two routes by `color`.
-pub type Route = named(NamedColor) | code(ColorCode)
-
-pub type ColorCode = Color where it <= 0xffffff
-
-pub table Route.color(self) -> Color {
-  :named(named) => named.color
-  :code(code)   => code
-}
-
-// How it's printed, and how a cast file spells it.
-pub table Route.spelling(self) -> Text {
-  :named(named) => named.name
-  :code(code)   => "#{code.hex(6)}"
-}
-
-// The first colors are the easiest to tell apart, so a small colony draws from those alone.
-pub table NamedColor | color: Color {
-  red                | 0xe32630
-  blue               | 0x1660e0
-  green              | 0x119c3f
-  gold               | 0xf7c400
-  magenta            | 0xe028b8
-  orange             | 0xff7a0d
-  cyan               | 0x0fc0e8
-  violet             | 0x7d32d1
-  lime               | 0x92d40f
-  brown              | 0x9c5a1a
-  teal               | 0x00807f
-  pink               | 0xff82ae
-  claret             | 0x96104a
-  mint               | 0x25dba0
-  olive              | 0x7d8200
-  lilac              | 0xa58cff
-}
-
-claim every named: NamedColor { not palette.is_pale(named.color) }
-
-const clearest_routes = 8
-
-const look_alike_distance = 70
-
-// The one of the 16 that a color counts as when open colors are filled, or else the color itself.
-fn apparent(color: Color) -> Color {
-  claim every named: NamedColor { (result == named.color) == counts_as(color, named) }
-  claim every named: NamedColor { color != named.color or result == color }
-
-  nearest = NamedColor.all.min_by(named => squared_distance(color, named.color))
-    else panic("there are 16 colors")
-  is_near = squared_distance(color, nearest.color) <= look_alike_distance * look_alike_distance
-  if is_near { nearest.color } else { color }
-}
-
-// A code counts as the nearest of the 16, if that's at most 70 away. A tie goes to the first.
-spec fn counts_as(code: Color, named: NamedColor) -> Bool {
-  opaque
-
-  own = squared_distance(code, named.color)
-  own <= 70 * 70 and every other: NamedColor {
-    rival = squared_distance(code, other.color)
-    if Int(other) < Int(named) { own < rival } else { own <= rival }
-  }
 }
 
 // `word` is how a cast file spells it.
@@ -177,7 +111,7 @@ pub fn Colony.new(seed: u64, head_count: HeadCount) -> Colony {
 
   var rng = random.new(seed)
   cast = rng.sample(names, head_count)
-  colors = rng.sample(NamedColor.all[..max(head_count, clearest_routes)], head_count)
+  worn = rng.sample(NamedColor.all[..max(head_count, colors.clearest_colors)], head_count)
   excuses = cast_excuses(head_count, edit rng)
   hats = rng.sample(Headwear.all, Headwear.all.size)
 
@@ -187,7 +121,7 @@ pub fn Colony.new(seed: u64, head_count: HeadCount) -> Colony {
   }
 
   prove every b in 0..head_count {
-    every a in 0..b { colors[a] != colors[b] }
+    every a in 0..b { worn[a] != worn[b] }
   }
 
   var penguins = List<Penguin>()
@@ -195,12 +129,12 @@ pub fn Colony.new(seed: u64, head_count: HeadCount) -> Colony {
     invariant penguins.size == bird
     invariant every at, penguin in penguins {
       penguin.name == cast[at]
-        and penguin.route == :named(colors[at])
+        and penguin.route == :named(worn[at])
         and penguin.excuse == excuses[at]
     }
 
     build = random_build(hats[bird % hats.size], edit rng)
-    route = Route.named(colors[bird])
+    route = Route.named(worn[bird])
     penguins.push(Penguin { name: cast[bird], route, excuse: excuses[bird], build })
   }
 
@@ -258,7 +192,7 @@ pub fn Colony.recast(self, roles: [Role]) -> Colony {
   routes = casting.share_out(
     @penguins.map(penguin => penguin.route),
     all_roles.map(role => role.route),
-    route => apparent(route.color()),
+    route => look_alike_or_itself(route.color()),
   )
   excuses = casting.share_out(
     @penguins.map(penguin => penguin.excuse),
@@ -282,10 +216,11 @@ pub fn Colony.recast(self, roles: [Role]) -> Colony {
   prove casting.has_no_repeats(all_roles.map(role => role.route), route => route.color())
   prove routes.all_distinct(route => route.color())
   prove excuses.all_distinct(excuse => excuse)
-  prove every named: NamedColor { apparent(named.color) == named.color }
+  prove every named: NamedColor { look_alike_or_itself(named.color) == named.color }
   prove every bird, route in routes {
     all_roles[bird].route is not none or every role in roles {
-      role.route is not some(given) or apparent(given.color()) != apparent(route.color())
+      role.route is not some(given)
+        or look_alike_or_itself(given.color()) != look_alike_or_itself(route.color())
     }
   }
 
@@ -317,7 +252,8 @@ spec fn keeps_the_rest(was: Penguin, now: Penguin, own: Role, roles: [Role]) -> 
   is_name_taken = any role in roles { role.name is some(name) and is_same_name(name, was.name) }
 
   is_route_taken = any role in roles {
-    role.route is some(route) and apparent(route.color()) == apparent(was.route.color())
+    role.route is some(route)
+      and look_alike_or_itself(route.color()) == look_alike_or_itself(was.route.color())
   }
 
   is_excuse_taken = any role in roles { role.excuse == was.excuse }

@@ -3,6 +3,7 @@
 // An edge goes under its shape and reaches beyond it, so it covers none of the color.
 import markup
 import ./canvas { Color }
+import ./colors
 import ./palette
 import ./svg { hex }
 
@@ -15,6 +16,6 @@ pub fn bar(outline: Str, color: Color) -> Html {
 
 // This is empty unless the color is pale.
 pub fn edge(outline: Str, color: Color) -> Html {
-  if not palette.is_pale(color) { return "" }
+  if not colors.is_pale(color) { return "" }
   "<path fill='none' stroke='{hex(palette.ink)}' stroke-width='{2.0 * edge_width}' d='{outline}'/>\n"
 }

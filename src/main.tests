@@ -1,6 +1,7 @@
 // These tests run the real main on a simulated machine.
 import server/scenarios { main_host, read_file, read_file_bytes, run_command, write_file }
-import ./colony { Excuse, Headwear, NamedColor }
+import ./colony { Excuse, Headwear }
+import ./colors { NamedColor }
 
 fn with_tool(scene: fn()) { scenarios.run(main, autostart: false, scene) }
 

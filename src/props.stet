@@ -1,5 +1,6 @@
 // The small things that penguins hold, and the marks that appear over their heads.
 import ./canvas { Canvas, Color }
+import ./colors
 import ./palette
 
 pub type Prop =
@@ -159,14 +160,14 @@ const broom = """
 table paint(letter: u8, route: Color) -> Color? {
   '.' | _ => none
   'r' | _ => route
-  'd' | _ => palette.shaded(route)
+  'd' | _ => colors.shaded(route)
   'k' | _ => palette.ink
   'w' | _ => palette.white
   'g' | _ => palette.steel
   'b' | _ => palette.water
   'y' | _ => palette.straw
   't' | _ => palette.cardboard
-  'n' | _ => palette.shaded(palette.cardboard)
+  'n' | _ => colors.shaded(palette.cardboard)
   _   | _ => panic("the art only uses these letters")
 }
 

@@ -1,6 +1,7 @@
 // Draws a penguin of any build in any pose, from ovals that are worked out for each pixel.
 import ./canvas { Canvas, Color, Point }
 import ./colony { Build, Penguin }
+import ./colors
 import ./palette
 import ./props { Prop }
 
@@ -181,7 +182,7 @@ fn beak(spot: Spot, build: Build, pose: Pose) -> Color? {
 fn scarf(spot: Spot, build: Build, route: Color) -> Color? {
   below_chin = build.half_height - 1.2 - spot.y
   if 0.0 <= below_chin < 3.0 and spot.x.abs() <= build.half_width * 0.4 + 3.4 {
-    return if below_chin < 2.0 { route } else { palette.shaded(route) }
+    return if below_chin < 2.0 { route } else { colors.shaded(route) }
   }
 
   if 3.0 <= below_chin < 8.0 and -1.0 <= spot.x < 2.0 { route } else { none }
@@ -200,11 +201,11 @@ fn headwear(spot: Spot, build: Build, route: Color) -> Color? {
     }
     :bobble_hat => {
       if is_on_crown { return route }
-      if spot.is_in_oval(-0.5, crown + 2.4, 1.8, 1.6) { return palette.shaded(route) }
+      if spot.is_in_oval(-0.5, crown + 2.4, 1.8, 1.6) { return colors.shaded(route) }
     }
     :cap => {
       if 0.0 <= spot.x <= crown + 2.5 and crown - 2.2 <= spot.y < crown - 1.1 {
-        return palette.shaded(route)
+        return colors.shaded(route)
       }
 
       if is_on_crown { return route }

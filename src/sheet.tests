@@ -1,5 +1,5 @@
 import crc { crc32 }
-import ./colony { NamedColor, Route }
+import ./colors { NamedColor, Route }
 import ./ending
 
 fn cut_out(page: Canvas, left: Int, top: Int, size: Size) -> Canvas {

@@ -2,6 +2,7 @@
 import markup
 import ./canvas { Color, Point }
 import ./colony { Colony }
+import ./colors
 import ./deep_sea
 import ./edging { edge_width }
 import ./ending { fork_stop }
@@ -170,7 +171,7 @@ fn line(points: [Point], color: Color) -> Html {
 }
 
 fn line_edge(points: [Point], color: Color) -> Html {
-  if not palette.is_pale(color) { return "" }
+  if not colors.is_pale(color) { return "" }
   width = F64(line_width) + 2.0 * edge_width
   """
     <polyline fill='none' stroke='{hex(palette.ink)}' stroke-width='{width}' stroke-linejoin='round' points='{points_text(points)}'/>
@@ -180,7 +181,7 @@ fn line_edge(points: [Point], color: Color) -> Html {
 
 // This is how transit maps draw a limited service. A white core wouldn't show in a pale line.
 fn hollow_line(points: [Point], color: Color) -> Html {
-  core = if palette.is_pale(color) { palette.ink } else { palette.white }
+  core = if colors.is_pale(color) { palette.ink } else { palette.white }
   """
     {line(points, color)}<polyline fill='none' stroke='{hex(core)}' stroke-width='1.3' points='{points_text(points)}'/>
 
