@@ -1,5 +1,7 @@
-import ./colony { Excuse, Headwear, Role }
+import ./bodies { Headwear }
+import ./colony { Role }
 import ./colors { ColorCode, Route }
+import ./excuses { Excuse }
 import ./tracing { attribute, number, tags, without_sprites }
 
 // A line or a filled outline. `stroke` is 0 wide if it's only filled.

@@ -1,7 +1,9 @@
 // A cast as text, with a line for each bird in turn order: name, color, excuse, headwear.
 import unicode
-import ./colony { Excuse, Headwear, Penguin, Role, name_key }
+import ./bodies { Headwear }
+import ./colony { Penguin, Role, name_key }
 import ./colors { ColorCode, NamedColor, Route }
+import ./excuses { Excuse }
 import ./timetable { HeadCount }
 
 const max_name_length = 20  // in code points

@@ -1,8 +1,10 @@
 // The cast: what each penguin is called, how it looks and how it gets out of going first.
 import random
 import unicode
+import ./bodies { Build, Headwear, random_build }
 import ./casting
 import ./colors { NamedColor, Route, counts_as, look_alike_or_itself }
+import ./excuses { Excuse, random_excuses }
 import ./stations
 import ./timetable { HeadCount, Timetable }
 
@@ -56,46 +58,6 @@ pub spec fn clash(a: Role, b: Role) -> Bool {
     or (a.excuse is not none and a.excuse == b.excuse)
 }
 
-// `word` is how a cast file spells it.
-pub table Excuse | word: Str   | description: Str {
-  moonwalk       | "moonwalk"  | "moonwalks"
-  bow            | "bow"       | "bows the next bird forward"
-  feet           | "feet"      | "is absorbed in its feet"
-  phone          | "phone"     | "really has to take this call"
-  nap            | "nap"       | "sleepwalks, allegedly"
-  newspaper      | "newspaper" | "is just finishing the crossword"
-  whale          | "whale"     | "says: look, a whale!"
-  faint          | "faint"     | "comes over all faint"
-  sneeze         | "sneeze"    | "sneezes, with recoil"
-  parcel         | "parcel"    | "is only a parcel"
-  balloon        | "balloon"   | "gets carried away"
-  umbrella       | "umbrella"  | "thinks it looks wet out"
-  tea            | "tea"       | "can't swim so soon after tea"
-  broom          | "broom"     | "is just tidying up"
-  camera         | "camera"    | "backs up to get the view in"
-  warm_up        | "warmup"    | "dives, but the wrong way"
-}
-
-// The moonwalk, the bow and the feet are cast before any other excuse.
-const classic_excuses = 3
-
-// A body's measurements, in pixels.
-pub data Build {
-  half_width: F64,
-  half_height: F64,
-  head_radius: F64,
-  beak_length: F64,
-  headwear: Headwear,
-}
-
-pub table Headwear | word: Str {
-  bare             | "bare"
-  tuft             | "tuft"
-  crest            | "crest"
-  bobble_hat       | "bobble"
-  cap              | "cap"
-}
-
 const names: List<Text> = [
   "Agnes", "Barnaby", "Clive", "Dot", "Edna", "Fergus", "Gus", "Hattie", "Ivor", "Juno", "Kip",
   "Lenny", "Mabel", "Norris", "Olga", "Pip", "Quentin", "Rita", "Sven", "Tilly", "Ursula", "Vera",
@@ -112,7 +74,7 @@ pub fn Colony.new(seed: u64, head_count: HeadCount) -> Colony {
   var rng = random.new(seed)
   cast = rng.sample(names, head_count)
   worn = rng.sample(NamedColor.all[..max(head_count, colors.clearest_colors)], head_count)
-  excuses = cast_excuses(head_count, edit rng)
+  excuses = random_excuses(head_count, edit rng)
   hats = rng.sample(Headwear.all, Headwear.all.size)
 
   // The lists have no repeats, so nor does a sample of one.
@@ -278,30 +240,4 @@ pub fn Colony.with_diver(self, name: [u8]) -> Colony? {
 
 spec fn is_called(penguin: Penguin, name: [u8]) -> Bool {
   name.utf8() is some(text) and is_same_name(penguin.name, text)
-}
-
-fn cast_excuses(head_count: HeadCount, edit rng: random.Rng) -> List<Excuse> {
-  claim result.size == head_count
-  claim every b in 0..result.size {
-    every a in 0..b { result[a] != result[b] }
-  }
-
-  var excuses = rng.sample(Excuse.all[..classic_excuses], head_count)
-  excuses.append(rng.sample(Excuse.all[classic_excuses..], head_count - excuses.size))
-  prove every b in 0..excuses.size {
-    every a in 0..b { excuses[a] != excuses[b] }
-  }
-
-  rng.shuffle(edit excuses)
-  excuses
-}
-
-fn random_build(headwear: Headwear, edit rng: random.Rng) -> Build {
-  Build {
-    half_width: F64(rng.between(11, 16)) / 2.0,
-    half_height: F64(rng.between(13, 18)) / 2.0,
-    head_radius: F64(rng.between(10, 11)) / 2.0,
-    beak_length: F64(rng.between(2, 4)),
-    headwear,
-  }
 }

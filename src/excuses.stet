@@ -1,10 +1,53 @@
-// How each excuse is acted: first on the spot, and then while backing away from the sea.
-//
-// The map shows an act's first pose, so that's the one that tells the story best.
-import ./colony { Excuse }
+// The 16 excuses, and how each is acted.
+import random
 import ./moves { Poses, walking }
 import ./puppet { Extra, Pose }
+import ./timetable { HeadCount }
 
+// `word` is how a cast file spells it.
+pub table Excuse | word: Str   | description: Str {
+  moonwalk       | "moonwalk"  | "moonwalks"
+  bow            | "bow"       | "bows the next bird forward"
+  feet           | "feet"      | "is absorbed in its feet"
+  phone          | "phone"     | "really has to take this call"
+  nap            | "nap"       | "sleepwalks, allegedly"
+  newspaper      | "newspaper" | "is just finishing the crossword"
+  whale          | "whale"     | "says: look, a whale!"
+  faint          | "faint"     | "comes over all faint"
+  sneeze         | "sneeze"    | "sneezes, with recoil"
+  parcel         | "parcel"    | "is only a parcel"
+  balloon        | "balloon"   | "gets carried away"
+  umbrella       | "umbrella"  | "thinks it looks wet out"
+  tea            | "tea"       | "can't swim so soon after tea"
+  broom          | "broom"     | "is just tidying up"
+  camera         | "camera"    | "backs up to get the view in"
+  warm_up        | "warmup"    | "dives, but the wrong way"
+}
+
+// The moonwalk, the bow and the feet are cast before any other excuse.
+const classic_excuses = 3
+
+pub fn random_excuses(head_count: HeadCount, edit rng: random.Rng) -> List<Excuse> {
+  claim result.size == head_count
+  claim every b in 0..result.size {
+    every a in 0..b { result[a] != result[b] }
+  }
+
+  var excuses = rng.sample(Excuse.all[..classic_excuses], head_count)
+  excuses.append(rng.sample(Excuse.all[classic_excuses..], head_count - excuses.size))
+
+  // The two samples have no excuse in common, so the shuffle is given no repeats.
+  prove every b in 0..excuses.size {
+    every a in 0..b { excuses[a] != excuses[b] }
+  }
+
+  rng.shuffle(edit excuses)
+  excuses
+}
+
+// An excuse is acted first on the spot, and then while backing away from the sea.
+//
+// The map shows an act's first pose, so that's the one that tells the story best.
 pub data Routine { act: Poses, getaway: Poses }
 
 pub table routine(excuse: Excuse) -> Routine {

@@ -1,7 +1,8 @@
 // These tests run the real main on a simulated machine.
 import server/scenarios { main_host, read_file, read_file_bytes, run_command, write_file }
-import ./colony { Excuse, Headwear }
+import ./bodies { Headwear }
 import ./colors { NamedColor }
+import ./excuses { Excuse }
 
 fn with_tool(scene: fn()) { scenarios.run(main, autostart: false, scene) }
 

@@ -1,6 +1,5 @@
 // Each penguin's moves. A move is four poses long.
-import ./colony { Excuse }
-import ./excuses
+import ./excuses { Excuse }
 import ./puppet { Extra, Pose }
 
 pub const poses_per_move = 4

@@ -1,5 +1,6 @@
+import ./bodies { Build, Headwear }
 import ./canvas { Canvas }
-import ./colony { Build, Headwear, Penguin }
+import ./colony { Penguin }
 import ./puppet { sprite_size }
 
 fn penguin_of(excuse: Excuse, headwear: Headwear, is_wide: Bool, is_tall: Bool) -> Penguin {

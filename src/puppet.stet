@@ -1,6 +1,7 @@
 // Draws a penguin of any build in any pose, from ovals that are worked out for each pixel.
+import ./bodies { Build }
 import ./canvas { Canvas, Color, Point }
-import ./colony { Build, Penguin }
+import ./colony { Penguin }
 import ./colors
 import ./palette
 import ./props { Prop }

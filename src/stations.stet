@@ -1,6 +1,6 @@
 // A name for each stop of the loop.
 import random
-import ./colony { Excuse }
+import ./excuses { Excuse }
 import ./timetable { stops_per_turn }
 
 // The stop in the middle of a bird's turn is named after its excuse.

@@ -1,6 +1,6 @@
 // These tests read the finished SVG back, as someone tracing it with a finger would.
 import ./cast_file
-import ./colony { Excuse }
+import ./excuses { Excuse }
 import ./timetable { HeadCount }
 import ./tracing {
   Spot, attribute, held_labels, is_on_page, is_under, labels, marks, number, page_end, spot_of,

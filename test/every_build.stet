@@ -1,7 +1,9 @@
 // Draws every pose on every build that a colony can have, which is too many for an ordinary test.
 import cores
+import /src/bodies { Build }
 import /src/canvas { Canvas }
-import /src/colony { Build, Colony, Excuse, Penguin }
+import /src/colony { Colony, Penguin }
+import /src/excuses { Excuse }
 import /src/moves { Move }
 import /src/puppet { sprite_size }
 
