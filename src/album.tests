@@ -1,7 +1,7 @@
 import ./bodies { Headwear }
-import ./colony { Role }
 import ./colors { ColorCode, Route }
 import ./excuses { Excuse }
+import ./roles { Role }
 import ./tracing { attribute, number, tags, without_sprites }
 
 // A line or a filled outline. `stroke` is 0 wide if it's only filled.

@@ -1,9 +1,11 @@
 // A cast as text, with a line for each bird in turn order: name, color, excuse, headwear.
 import unicode
 import ./bodies { Headwear }
-import ./colony { Penguin, Role, name_key }
+import ./colony { Penguin }
 import ./colors { ColorCode, NamedColor, Route }
 import ./excuses { Excuse }
+import ./naming { name_key }
+import ./roles { Role, are_compatible, clash }
 import ./timetable { HeadCount }
 
 const max_name_length = 20  // in code points
@@ -36,7 +38,7 @@ pub table Problem.message(self) -> Text {
 
 // Fails with the first Mistake in the file.
 pub fn parse(text: Str, head_count: HeadCount) -> List<Role> {
-  claim if succeeds { result.size <= head_count and colony.are_compatible(result) }
+  claim if succeeds { result.size <= head_count and are_compatible(result) }
 
   var roles = List<Role>()
   for index, line in text.lines() {
@@ -53,7 +55,7 @@ pub fn parse(text: Str, head_count: HeadCount) -> List<Role> {
 
 fn next_role(line: Str, earlier: [Role], head_count: HeadCount) -> Role {
   claim if succeeds {
-    earlier.size < head_count and every other in earlier { not colony.clash(other, result) }
+    earlier.size < head_count and every other in earlier { not clash(other, result) }
   }
 
   if earlier.size >= head_count { fail Problem.too_many_birds(head_count) }
@@ -66,7 +68,7 @@ fn next_role(line: Str, earlier: [Role], head_count: HeadCount) -> Role {
 }
 
 fn shared_field(a: Role, b: Role) -> Field? {
-  claim (result is not none) == colony.clash(a, b)
+  claim (result is not none) == clash(a, b)
 
   if a.name is some(one) and b.name is some(other) and name_key(one) == name_key(other) {
     return :name

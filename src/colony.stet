@@ -1,10 +1,11 @@
 // The cast: what each penguin is called, how it looks and how it gets out of going first.
 import random
-import unicode
 import ./bodies { Build, Headwear, random_build }
 import ./casting
 import ./colors { NamedColor, Route, counts_as, look_alike_or_itself }
 import ./excuses { Excuse, random_excuses }
+import ./naming { is_same_name, key_of, name_key, stock_names }
+import ./roles { Role, are_compatible }
 import ./stations
 import ./timetable { HeadCount, Timetable }
 
@@ -27,42 +28,7 @@ spec fn can_be_told_apart(a: Penguin, b: Penguin) -> Bool {
   not is_same_name(a.name, b.name) and a.route.color() != b.route.color() and a.excuse != b.excuse
 }
 
-// Names are compared in their composed form, in which A to Z then match a to z.
-spec fn is_same_name(a: Str, b: Str) -> Bool { key_of(a) == key_of(b) }
-
-spec fn key_of(name: Str) -> [u8] { unicode.nfc_spec(name).lower_ascii() }
-
-// Two names are the same just if these are equal. A name is still kept as it was written.
-pub fn name_key(name: Str) -> Text { unicode.nfc(name).lower_ascii() }
-
 pub data Penguin { name: Text, route: Route, excuse: Excuse, build: Build }
-
-// What someone asks for one bird. Whatever is none is left open.
-pub data Role {
-  name: Text? = none,
-  route: Route? = none,
-  excuse: Excuse? = none,
-  headwear: Headwear? = none,
-}
-
-// Whether the roles can all be obeyed.
-pub spec fn are_compatible(roles: [Role]) -> Bool {
-  every b in 0..roles.size {
-    every a in 0..b { not clash(roles[a], roles[b]) }
-  }
-}
-
-pub spec fn clash(a: Role, b: Role) -> Bool {
-  (a.name is some(one) and b.name is some(other) and is_same_name(one, other))
-    or (a.route is not none and a.route?.color() == b.route?.color())
-    or (a.excuse is not none and a.excuse == b.excuse)
-}
-
-const names: List<Text> = [
-  "Agnes", "Barnaby", "Clive", "Dot", "Edna", "Fergus", "Gus", "Hattie", "Ivor", "Juno", "Kip",
-  "Lenny", "Mabel", "Norris", "Olga", "Pip", "Quentin", "Rita", "Sven", "Tilly", "Ursula", "Vera",
-  "Wilf", "Xavier", "Yuki", "Zelda",
-]
 
 // The penguins are listed in the order of their turns at the edge.
 pub fn Colony.new(seed: u64, head_count: HeadCount) -> Colony {
@@ -72,14 +38,14 @@ pub fn Colony.new(seed: u64, head_count: HeadCount) -> Colony {
   claim every penguin in result.penguins { penguin.route is :named(_) }
 
   var rng = random.new(seed)
-  cast = rng.sample(names, head_count)
+  names = rng.sample(stock_names, head_count)
   worn = rng.sample(NamedColor.all[..max(head_count, colors.clearest_colors)], head_count)
   excuses = random_excuses(head_count, edit rng)
   hats = rng.sample(Headwear.all, Headwear.all.size)
 
   // The lists have no repeats, so nor does a sample of one.
   prove every b in 0..head_count {
-    every a in 0..b { not is_same_name(cast[a], cast[b]) }
+    every a in 0..b { not is_same_name(names[a], names[b]) }
   }
 
   prove every b in 0..head_count {
@@ -90,14 +56,14 @@ pub fn Colony.new(seed: u64, head_count: HeadCount) -> Colony {
   for bird in 0..head_count {
     invariant penguins.size == bird
     invariant every at, penguin in penguins {
-      penguin.name == cast[at]
+      penguin.name == names[at]
         and penguin.route == :named(worn[at])
         and penguin.excuse == excuses[at]
     }
 
     build = random_build(hats[bird % hats.size], edit rng)
     route = Route.named(worn[bird])
-    penguins.push(Penguin { name: cast[bird], route, excuse: excuses[bird], build })
+    penguins.push(Penguin { name: names[bird], route, excuse: excuses[bird], build })
   }
 
   timetable = Timetable.shuffled(head_count, edit rng)
@@ -150,7 +116,7 @@ pub fn Colony.recast(self, roles: [Role]) -> Colony {
   all_roles = List.filled_by(@penguins.size, bird => roles.get(bird) else Role {})
   plain_names = @penguins.map(penguin => keyed(penguin.name))
   given_names = all_roles.map(role => role.name.map(name => keyed(name)))
-  cast = casting.share_out(plain_names, given_names, name => name.key)
+  names = casting.share_out(plain_names, given_names, name => name.key)
   routes = casting.share_out(
     @penguins.map(penguin => penguin.route),
     all_roles.map(role => role.route),
@@ -173,8 +139,8 @@ pub fn Colony.recast(self, roles: [Role]) -> Colony {
 
   prove plain_names.all_distinct(name => name.key)
   prove casting.has_no_repeats(given_names, name => name.key)
-  prove cast.all_distinct(name => name.key)
-  prove every name in cast { name.key == key_of(name.written) }
+  prove names.all_distinct(name => name.key)
+  prove every name in names { name.key == key_of(name.written) }
   prove casting.has_no_repeats(all_roles.map(role => role.route), route => route.color())
   prove routes.all_distinct(route => route.color())
   prove excuses.all_distinct(excuse => excuse)
@@ -189,7 +155,7 @@ pub fn Colony.recast(self, roles: [Role]) -> Colony {
   penguins = List.filled_by(@penguins.size, bird => {
     plain = @penguins[bird].build
     build = Build { ..plain, headwear: all_roles[bird].headwear else plain.headwear }
-    Penguin { name: cast[bird].written, route: routes[bird], excuse: excuses[bird], build }
+    Penguin { name: names[bird].written, route: routes[bird], excuse: excuses[bird], build }
   })
 
   Colony { ..self, penguins, station_names: stations.follow_excuses(@station_names, excuses) }

@@ -1,5 +1,6 @@
 // Helpers that read a finished SVG back, for the tests of the two posters.
-import ./colony { Colony, Role }
+import ./colony { Colony }
+import ./roles { Role }
 
 pub fn attribute(tag: Str, name: Str) -> Str {
   rest = tag.cut_text(" {name}='").1 else panic("{tag} has no {name}")
