@@ -172,8 +172,8 @@ test "a file is obeyed, and the printed cast gives the same colony" (
 
   expect parse(text, head_count) == roles
   plain = Colony(seed, head_count)
-  cast = plain.recast(roles)
-  expect plain.recast(parse(write(cast.penguins), head_count)) == cast
+  colony = plain.recast(roles)
+  expect plain.recast(parse(write(colony.penguins), head_count)) == colony
 }
 
 test "a code for a named color takes it from the same birds as the word does" (
@@ -190,8 +190,8 @@ test "a code for a named color takes it from the same birds as the word does" (
 }
 
 test "a first name that begins like a byte-order mark is read back whole" {
-  cast = Colony(7, 2).recast(parse("\n\u{feff}Ann", 2))
-  expect parse(write(cast.penguins), 2)[0].name == "\u{feff}Ann"
+  colony = Colony(7, 2).recast(parse("\n\u{feff}Ann", 2))
+  expect parse(write(colony.penguins), 2)[0].name == "\u{feff}Ann"
 }
 
 test "any text is a cast, or has a line at fault" (text: Text, head_count: HeadCount) {
@@ -200,6 +200,6 @@ test "any text is a cast, or has a line at fault" (text: Text, head_count: HeadC
     return
   }
 
-  cast = Colony(1, head_count).recast(roles)
-  expect Colony(1, head_count).recast(parse(write(cast.penguins), head_count)) == cast
+  colony = Colony(1, head_count).recast(roles)
+  expect Colony(1, head_count).recast(parse(write(colony.penguins), head_count)) == colony
 }

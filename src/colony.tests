@@ -85,14 +85,14 @@ test "the diver is the first bird, or the one that's named, in capitals or not" 
 
 test "a name that composes to another bird's takes it from that bird" {
   // U+212A, the Kelvin sign, is K in its composed form. Seed 42's second bird is Kip.
-  cast = Colony(42, 16).recast([Role { name: "\u{212a}ip" }])
-  expect cast.penguins[..2].map(penguin => penguin.name) == ["\u{212a}ip", "Clive"]
-  expect cast.with_diver("kip")?.diver == 0
+  colony = Colony(42, 16).recast([Role { name: "\u{212a}ip" }])
+  expect colony.penguins[..2].map(penguin => penguin.name) == ["\u{212a}ip", "Clive"]
+  expect colony.with_diver("kip")?.diver == 0
 }
 
 test "a diver's name that isn't UTF-8 is nobody's" {
-  cast = Colony(7, 2).recast([Role { name: "Zo\u{fffd}" }, Role { name: "Zoë" }])
-  expect cast.with_diver(['Z', 'o', 0xeb]) is none
+  colony = Colony(7, 2).recast([Role { name: "Zo\u{fffd}" }, Role { name: "Zoë" }])
+  expect colony.with_diver(['Z', 'o', 0xeb]) is none
 }
 
 test "open roles leave the plain colony as it is" (seed: u64, head_count: HeadCount, count: u8) {
@@ -124,8 +124,8 @@ test "a role takes its name, color and excuse from whoever had them, and station
 
 // Seed 7's three birds are plainly violet, red (e32630) and blue (1660e0).
 fn colors_after(routes: [Route?]) -> Text {
-  cast = Colony(7, 3).recast(routes.map(route => Role { route }))
-  cast.penguins.map(penguin => penguin.route.spelling()).join(" ")
+  colony = Colony(7, 3).recast(routes.map(route => Role { route }))
+  colony.penguins.map(penguin => penguin.route.spelling()).join(" ")
 }
 
 // A code that counts as a bird's plain color takes it away, as the word would.
