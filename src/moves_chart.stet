@@ -2,7 +2,7 @@
 import markup
 import ./canvas { Color }
 import ./colony { Colony }
-import ./edging
+import ./edging { Bar }
 import ./lettering { fitted_label, heading_height, label, margin }
 import ./moves { Move, poses_per_move }
 import ./puppet { baseline, sprite_size }
@@ -22,7 +22,7 @@ pub fn draw(colony: Colony, atlas: Atlas) -> Text {
   for bird, penguin in colony.penguins {
     top = heading_height + 10 + bird * bird_height
     color = penguin.route.color()
-    body.add(edging.bar("M{margin} {top + baseline}h{name_room}v3H{margin}z", color))
+    body.add(Bar { outline: "M{margin} {top + baseline}h{name_room}v3H{margin}z", color }.draw())
     body.add(fitted_label(penguin.name, margin, top + baseline - 6, :title, name_room))
     body.add(label(penguin.excuse.description, margin, top + baseline + 13, :note))
     for nth, move in Move.all {
@@ -47,5 +47,6 @@ fn strip(move: Move, poses: [Scene], atlas: Atlas, color: Color, x: Int, y: Int)
     drawn.add(svg.place(scene, atlas, left, y))
   }
 
-  "{edging.bar(outline, color)}{drawn}"
+  rail = Bar { outline, color }
+  "{rail.draw()}{drawn}"
 }

@@ -2,9 +2,8 @@
 import markup
 import ./canvas { Color, Point }
 import ./colony { Colony }
-import ./colors
 import ./deep_sea
-import ./edging { edge_width }
+import ./edging { Bar }
 import ./ending { fork_stop }
 import ./film { Frame, frames_per_stop }
 import ./lettering { fitted_label, heading_height, label, margin }
@@ -75,12 +74,17 @@ pub fn draw(colony: Colony, atlas: Atlas) -> Text {
   sea_corner = Point { x: branch.corner.x, y: branch.bottom() }
   body.add(deep_sea.draw(colony.seed, sea_corner, frame_width, sea_bed - branch.bottom()))
   for column in [main, branch] { body.add(ledges(column, atlas)) }
-  for column in [main, branch] { body.add(tick_edges(colony, column)) }
+
+  // A tick's edge goes under the lines, so that the tick and its line have one edge around both.
+  for column in [main, branch] {
+    for tick in ticks(colony, column) { body.add(tick.edge()) }
+  }
+
   body.add(branch_lines(colony, main, branch))
   body.add(loop_lines(colony, main))
   body.add(interchanges(colony, main))
   for column in [main, branch] {
-    body.add(ticks(colony, column))
+    for tick in ticks(colony, column) { body.add(tick.fill()) }
     body.add(birds(column, atlas))
   }
 
@@ -151,10 +155,10 @@ fn branch_lines(colony: Colony, main: Column, branch: Column) -> Html {
 
   end = Point { x: track[track.size - 1].x, y: branch.bottom() + terminus_depth }
   color = colony.penguins[diver].route.color()
-  terminus = "M{end.x - 10} {end.y - line_width / 2}h20v{line_width}h-20z"
+  terminus = Bar { outline: "M{end.x - 10} {end.y - line_width / 2}h20v{line_width}h-20z", color }
   drawn.push("""
     <path stroke='{hex(palette.white)}' stroke-width='8' d='M{end.x} {branch.bottom()}V{end.y}m-12 0h24'/>
-    {edging.edge(terminus, color)}{hollow_line(junction[..] + track + [end], color)}
+    {terminus.edge()}{hollow_line(junction[..] + track + [end], color)}
     <path stroke='{hex(color)}' stroke-width='{line_width}' d='M{end.x - 10} {end.y}h20'/>
 
     """)
@@ -164,60 +168,33 @@ fn branch_lines(colony: Colony, main: Column, branch: Column) -> Html {
 fn points_text(points: [Point]) -> Text { points.map(point => "{point.x},{point.y}").join(" ") }
 
 fn line(points: [Point], color: Color) -> Html {
+  course = points_text(points)
   """
-    {line_edge(points, color)}<polyline class='line' fill='none' stroke='{hex(color)}' stroke-width='{line_width}' stroke-linejoin='round' points='{points_text(points)}'/>
+    {edging.line_edge(course, line_width, color)}<polyline class='line' fill='none' stroke='{hex(color)}' stroke-width='{line_width}' stroke-linejoin='round' points='{course}'/>
 
     """
 }
 
-fn line_edge(points: [Point], color: Color) -> Html {
-  if not colors.is_pale(color) { return "" }
-  width = F64(line_width) + 2.0 * edge_width
-  """
-    <polyline fill='none' stroke='{hex(palette.ink)}' stroke-width='{width}' stroke-linejoin='round' points='{points_text(points)}'/>
-
-    """
-}
-
-// This is how transit maps draw a limited service. A white core wouldn't show in a pale line.
+// This is how transit maps draw a limited service.
 fn hollow_line(points: [Point], color: Color) -> Html {
-  core = if colors.is_pale(color) { palette.ink } else { palette.white }
   """
-    {line(points, color)}<polyline fill='none' stroke='{hex(core)}' stroke-width='1.3' points='{points_text(points)}'/>
+    {line(points, color)}<polyline fill='none' stroke='{hex(edging.core_color(color))}' stroke-width='1.3' points='{points_text(points)}'/>
 
     """
 }
 
-// A station's tick, on the ice under each bird.
-fn ticks(colony: Colony, column: Column) -> Html {
-  var drawn = List<Html>()
-  for bird, penguin in colony.penguins {
-    outline = tick_outline(colony, column, bird)
-    drawn.push("<path fill='{hex(penguin.route.color())}' d='{outline}'/>\n")
-  }
+// Each bird has a station's tick under it, in every row where it's on the ice.
+fn ticks(colony: Colony, column: Column) -> List<Bar> {
+  List.filled_by(colony.penguins.size, bird => {
+    var outline = ""
+    for row, frame in column.rows {
+      x = frame.actors[bird].x
+      if x > stage.brink_x(colony.timetable.head_count) { continue }
+      outline.add("M{column.corner.x + x - 2} {column.top(row) + ice_level + 7}h8v3h-8z")
+    }
 
-  Html.join(drawn)
-}
-
-// These go under the lines, so that a tick and its line have one edge around them both.
-fn tick_edges(colony: Colony, column: Column) -> Html {
-  var drawn = List<Html>()
-  for bird, penguin in colony.penguins {
-    drawn.push(edging.edge(tick_outline(colony, column, bird), penguin.route.color()))
-  }
-
-  Html.join(drawn)
-}
-
-fn tick_outline(colony: Colony, column: Column, bird: Int) -> Text {
-  var outline = ""
-  for row, frame in column.rows {
-    x = frame.actors[bird].x
-    if x > stage.brink_x(colony.timetable.head_count) { continue }
-    outline.add("M{column.corner.x + x - 2} {column.top(row) + ice_level + 7}h8v3h-8z")
-  }
-
-  outline
+    Bar { outline, color: colony.penguins[bird].route.color() }
+  })
 }
 
 // A ring where two lines cross, which says who slipped behind whom when it's pointed at.
@@ -276,7 +253,8 @@ fn key(colony: Colony, corner: Point) -> Html {
   for bird, penguin in colony.penguins {
     x = corner.x + bird / per_column * column_width
     y = corner.y + 24 + bird % per_column * entry_height
-    drawn.add(edging.bar("M{x} {y - 5}h16v{line_width}h-16z", penguin.route.color()))
+    swatch = Bar { outline: "M{x} {y - 5}h16v{line_width}h-16z", color: penguin.route.color() }
+    drawn.add(swatch.draw())
     drawn.add(fitted_label("{penguin.name} line", x + 21, y, :name, room: column_width - 26))
     drawn.add(label(penguin.excuse.description, x + 21, y + 9, :note))
   }
