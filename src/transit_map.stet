@@ -9,15 +9,19 @@ import ./film { Frame, frames_per_stop }
 import ./lettering { fitted_label, heading_height, label, margin }
 import ./network { bend_top, row_pitch }
 import ./palette
-import ./sheet { Atlas }
+import ./sheet { Atlas, Scene }
 import ./stage { frame_height, ice_level, slot_pitch }
 import ./svg { hex }
 
 const names_width = 104
 const line_width = 4
 
-// How far the branch line runs on below its last frame.
+// The branch line runs on this far below its last frame, and ends at a bar of this length.
 const terminus_depth = 30
+const terminus_length = 20
+
+// In the sea, the branch line and its terminus have this much white around them.
+const halo = 2
 
 // The sea goes down at least this far, even if the branch then ends below the loop.
 const least_sea_depth = row_pitch
@@ -28,6 +32,16 @@ data Column { rows: List<Frame>, corner: Point }
 fn Column.top(self, row: Int) -> Int { @corner.y + row * row_pitch }
 
 fn Column.bottom(self) -> Int { @top(@rows.size - 1) + frame_height }
+
+// Draws one layer of every row, so that the lines can go between the ledges and the birds.
+fn Column.draw(self, atlas: Atlas, layer: fn(Frame) -> Scene) -> Html {
+  var drawn = List<Html>()
+  for row, frame in @rows {
+    drawn.push(svg.place(layer(frame), atlas, @corner.x, @top(row)))
+  }
+
+  Html.join(drawn)
+}
 
 // The first frame comes again at the end, so that the swaps which close the loop are shown too.
 fn loop_rows(colony: Colony) -> List<Frame> {
@@ -73,43 +87,28 @@ pub fn draw(colony: Colony, atlas: Atlas) -> Text {
   var body = svg.definitions(frames(colony).map(frame => sheet.scene_of(frame)), atlas)
   sea_corner = Point { x: branch.corner.x, y: branch.bottom() }
   body.add(deep_sea.draw(colony.seed, sea_corner, frame_width, sea_bed - branch.bottom()))
-  for column in [main, branch] { body.add(ledges(column, atlas)) }
+  for column in [main, branch] {
+    body.add(column.draw(atlas, frame => [sheet.ledge_in(frame)]))
+  }
 
   // A tick's edge goes under the lines, so that the tick and its line have one edge around both.
   for column in [main, branch] {
     for tick in ticks(colony, column) { body.add(tick.edge()) }
   }
 
-  body.add(branch_lines(colony, main, branch))
+  body.add(bystanders_lines(colony, branch))
+  body.add(divers_line(colony, main, branch))
   body.add(loop_lines(colony, main))
   body.add(interchanges(colony, main))
   for column in [main, branch] {
     for tick in ticks(colony, column) { body.add(tick.fill()) }
-    body.add(birds(column, atlas))
+    body.add(column.draw(atlas, frame => sheet.birds_in(frame)))
   }
 
   body.add(loop_names(colony, main))
   body.add(branch_names(branch, fork, frame_width))
   body.add(key(colony, Point { x: branch.corner.x, y: main.corner.y }))
   lettering.poster(colony, "A map of who slipped behind whom", width, height, body)
-}
-
-fn ledges(column: Column, atlas: Atlas) -> Html {
-  var drawn = List<Html>()
-  for row, frame in column.rows {
-    drawn.push(svg.place([sheet.ledge_in(frame)], atlas, column.corner.x, column.top(row)))
-  }
-
-  Html.join(drawn)
-}
-
-fn birds(column: Column, atlas: Atlas) -> Html {
-  var drawn = List<Html>()
-  for row, frame in column.rows {
-    drawn.push(svg.place(sheet.birds_in(frame), atlas, column.corner.x, column.top(row)))
-  }
-
-  Html.join(drawn)
 }
 
 // The corners of a bird's line through a column, on the page. It ends at its last station's tick.
@@ -133,36 +132,51 @@ fn loop_lines(colony: Colony, main: Column) -> Html {
   Html.join(drawn)
 }
 
-// The diver's line forks off the loop and runs on into the sea. The rest begin and end on the ice.
-fn branch_lines(colony: Colony, main: Column, branch: Column) -> Html {
-  (diver, fork) = (colony.diver, fork_stop(colony.diver))
+// On the branch, the lines of all but the diver begin and end on the ice.
+fn bystanders_lines(colony: Colony, branch: Column) -> Html {
   var drawn = List<Html>()
   for bird, penguin in colony.penguins {
-    if bird != diver {
+    if bird != colony.diver {
       drawn.push(hollow_line(branch.track(bird), penguin.route.color()))
     }
   }
 
-  track = branch.track(diver)
-  from_x = main.corner.x + main.rows[fork].actors[diver].x
-  (to_x, fork_y, bend) = (track[0].x, main.top(fork) + bend_top, slot_pitch / 2)
-  junction = [
-    Point { x: from_x, y: fork_y },
-    Point { x: from_x + bend, y: fork_y + bend },
-    Point { x: to_x - bend, y: fork_y + bend },
-    Point { x: to_x, y: fork_y + 2 * bend },
-  ]
-
-  end = Point { x: track[track.size - 1].x, y: branch.bottom() + terminus_depth }
-  color = colony.penguins[diver].route.color()
-  terminus = Bar { outline: "M{end.x - 10} {end.y - line_width / 2}h20v{line_width}h-20z", color }
-  drawn.push("""
-    <path stroke='{hex(palette.white)}' stroke-width='8' d='M{end.x} {branch.bottom()}V{end.y}m-12 0h24'/>
-    {terminus.edge()}{hollow_line(junction[..] + track + [end], color)}
-    <path stroke='{hex(color)}' stroke-width='{line_width}' d='M{end.x - 10} {end.y}h20'/>
-
-    """)
   Html.join(drawn)
+}
+
+// The diver's line forks off the loop, and runs on into the sea.
+fn divers_line(colony: Colony, main: Column, branch: Column) -> Html {
+  color = colony.penguins[colony.diver].route.color()
+  track = branch.track(colony.diver)
+  end = Point { x: track[track.size - 1].x, y: branch.bottom() + terminus_depth }
+  course = junction(main, colony.diver, to_x: track[0].x) + track + [end]
+  with_terminus(hollow_line(course, color), end, color, sea_top: branch.bottom())
+}
+
+// The corners of the link across the page, from the diver's place at the fork to the branch.
+fn junction(main: Column, diver: Size, to_x: Int) -> List<Point> {
+  fork = fork_stop(diver)
+  from_x = main.corner.x + main.rows[fork].actors[diver].x
+  (top, bend) = (main.top(fork) + bend_top, slot_pitch / 2)
+  [
+    Point { x: from_x, y: top },
+    Point { x: from_x + bend, y: top + bend },
+    Point { x: to_x - bend, y: top + bend },
+    Point { x: to_x, y: top + 2 * bend },
+  ]
+}
+
+// Puts a bar across the end of a line. The halo and the bar's edge go under that line.
+fn with_terminus(drawn_line: Html, end: Point, color: Color, sea_top: Int) -> Html {
+  (left, top) = (end.x - terminus_length / 2, end.y - line_width / 2)
+  bar = Bar { outline: "M{left} {top}h{terminus_length}v{line_width}h-{terminus_length}z", color }
+  halo_length = terminus_length + 2 * halo
+  """
+    <path stroke='{hex(palette.white)}' stroke-width='{line_width + 2 * halo}' d='M{end.x} {sea_top}V{end.y}m-{halo_length / 2} 0h{halo_length}'/>
+    {bar.edge()}{drawn_line}
+    <path stroke='{hex(color)}' stroke-width='{line_width}' d='M{left} {end.y}h{terminus_length}'/>
+
+    """
 }
 
 fn points_text(points: [Point]) -> Text { points.map(point => "{point.x},{point.y}").join(" ") }
