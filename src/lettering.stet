@@ -1,6 +1,5 @@
 // The type and the heading that the two posters share.
 import markup
-import unicode
 import ./colony { Colony }
 import ./palette
 import ./svg { hex }
@@ -19,10 +18,7 @@ pub type Align = start | middle | end
 
 // y is the baseline.
 pub fn label(words: Str, x: Int, y: Int, style: Style, align: Align = :start) -> Html {
-  """
-    <text x='{x}' y='{y}' font-size='{style.size}' font-weight='{style.weight}' text-anchor='{align}'>{words}</text>
-
-    """
+  text_element(words, x, y, Setting { size: style.size, weight: style.weight, align })
 }
 
 // A label for words that someone else chose, which starts at x and takes no more than `room`.
@@ -30,48 +26,41 @@ pub fn label(words: Str, x: Int, y: Int, style: Style, align: Align = :start) ->
 // It's set small enough to fit at its natural width. If it has a character of unknown width, it's
 // also given an exact length, which the viewer squeezes or stretches it to.
 pub fn fitted_label(words: Str, x: Int, y: Int, style: Style, room: Int) -> Html {
-  glyphs = unicode.graphemes(words).list()
-  ems = glyphs.sum(glyph => widest_ems(glyph) else guessed_ems(glyph))
-  is_held = glyphs.any(glyph => widest_ems(glyph) is none)
+  extent = type_widths.measure(words)
+  size_for_room = F64(room) / extent.ems
 
-  // Accents can be piled on one letter, and would reach the label above or below.
-  pile = glyphs.map(glyph => accent_count(glyph)).max() else 0
-  largest = min(style.size, min(F64(room) / ems, 2.0 * style.size / F64(pile + 1)))
-  if largest == style.size and not is_held and not words.contains("  ") {
-    return label(words, x, y, style)
-  }
+  // Accents can be piled on one letter, and would reach the label above or below. One always fits.
+  size_for_accents = 2.0 * style.size / F64(extent.most_accents + 1)
+  largest = min(style.size, min(size_for_room, size_for_accents))
 
-  size = (largest * 10.0).floor() / 10.0
-  if not is_held {
-    return """
-      <text x='{x}' y='{y}' font-size='{size}' font-weight='{style.weight}' xml:space='preserve'>{words}</text>
+  // SVG shows a run of spaces as one, unless it's told to keep them, which `label` doesn't do.
+  is_ordinary = largest == style.size and not extent.is_guessed and not words.contains("  ")
+  if is_ordinary { return label(words, x, y, style) }
 
-      """
-  }
+  size = down_to_tenths(largest)
+  length = if extent.is_guessed { down_to_tenths(size * extent.ems) } else { none }
+  text_element(words, x, y, Setting { size, weight: style.weight, length, keeps_spaces: true })
+}
 
-  length = (size * ems * 10.0).floor() / 10.0
+fn down_to_tenths(number: F64) -> F64 { (number * 10.0).floor() / 10.0 }
+
+// How some words are set. Whatever is none is left out of the element.
+data Setting {
+  size: F64,
+  weight: Int,
+  align: Align? = none,
+  length: F64? = none,
+  keeps_spaces: Bool = false,
+}
+
+fn text_element(words: Str, x: Int, y: Int, setting: Setting) -> Html {
+  Setting { size, weight, align, length, keeps_spaces } = setting
+  adjust: Literal? = if length is none { none } else { "spacingAndGlyphs" }
+  spaces: Literal? = if keeps_spaces { "preserve" } else { none }
   """
-    <text x='{x}' y='{y}' font-size='{size}' font-weight='{style.weight}' textLength='{length}' lengthAdjust='spacingAndGlyphs' xml:space='preserve'>{words}</text>
+    <text x='{x}' y='{y}' font-size='{size}' font-weight='{weight}' text-anchor='{align}' textLength='{length}' lengthAdjust='{adjust}' xml:space='{spaces}'>{words}</text>
 
     """
-}
-
-fn widest_ems(glyph: Str) -> F64? {
-  var ems = 0.0
-  for character in unicode.nfc(glyph).chars { ems += try type_widths.widest(character) }
-  ems
-}
-
-fn guessed_ems(glyph: Str) -> F64 {
-  match unicode.display_width(glyph) {
-    0 => 0.1
-    1 => 0.88
-    else => 1.2
-  }
-}
-
-fn accent_count(glyph: Str) -> Int {
-  glyph.char_list().count(each => unicode.category(each) is :nonspacing_mark | :enclosing_mark)
 }
 
 // A sheet of paper with a heading, under which the body is drawn.

@@ -1,11 +1,49 @@
-// The most room that a character takes in bold type, in ems.
+// The most room that words take in bold type, in ems.
 //
 // The viewer picks the font, so these allow for a wide face, such as DejaVu Sans.
 // test/names_in_a_browser.stet checks them in Chromium.
 import unicode
 
+pub data Extent {
+  ems: F64,
+  is_guessed: Bool,   // whether there's an unusual character, so that `ems` may be too little
+  most_accents: Int,  // on any one letter
+}
+
+pub fn measure(words: Str) -> Extent {
+  var extent = Extent { ems: 0.0, is_guessed: false, most_accents: 0 }
+  for glyph in unicode.graphemes(words) {
+    known = widest_ems(glyph)
+    extent.ems += known else guessed_ems(glyph)
+    if known is none { extent.is_guessed = true }
+    extent.most_accents = max(extent.most_accents, accent_count(glyph))
+  }
+
+  extent
+}
+
+fn widest_ems(glyph: Str) -> F64? {
+  var ems = 0.0
+  for character in unicode.nfc(glyph).chars { ems += try widest(character) }
+  ems
+}
+
+// The guess goes by the columns that a terminal would give the glyph, and is what `widest` allows
+// for a usual one of that kind. A wrong guess only squeezes or stretches the name.
+fn guessed_ems(glyph: Str) -> F64 {
+  match unicode.display_width(glyph) {
+    0 => 0.1     // an accent, or something invisible
+    1 => 0.88    // a capital letter
+    else => 1.2  // a Chinese character
+  }
+}
+
+fn accent_count(glyph: Str) -> Int {
+  glyph.char_list().count(each => unicode.category(each) is :nonspacing_mark | :enclosing_mark)
+}
+
 // Returns none for an unusual character, which may be of any width.
-pub fn widest(character: Char) -> F64? {
+fn widest(character: Char) -> F64? {
   if exception(character) is some(ems) { return ems }
 
   // An accent can widen a narrow letter, so of the exceptions only the wide ones carry over.
