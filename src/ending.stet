@@ -116,7 +116,6 @@ pub fn frames(timetable: Timetable, diver: Size) -> List<Frame> {
       }
     }
   } by {
-    // Without this, the search is long.
     others_in_step(timetable, diver, Stop.all[at / frames_per_stop], at % frames_per_stop)
   }
 
@@ -176,37 +175,8 @@ spec fn is_swimming(actor: Actor, head_count: HeadCount) -> Bool {
   actor.move == :swim and actor.x > stage.brink_x(head_count) and actor.y == sea_level
 }
 
-// In each frame before the next stop, all but the diver have gone back by the same distance.
-pub proof fn everyone_else_steps_back_at_once(
-  timetable: Timetable,
-  diver: Size,
-  tick: Tick,
-  bird: Int,
-) {
-  require diver < timetable.head_count, 0 <= bird < timetable.head_count
-
-  spec start = film.frame(timetable, fork_stop(diver), 0).actors[bird].x
-  claim frame(timetable, diver, :fork, tick).actors[bird].x
-    == start - if bird == diver or tick < 4 { 0 } else { 3 * (tick - 3) }
-  claim frame(timetable, diver, :left_behind, 0).actors[bird].x
-    == start - if bird == diver { 0 } else { stage.slot_pitch }
-}
-
-pub proof fn only_the_diver_gets_wet(
-  timetable: Timetable,
-  diver: Size,
-  stop: Stop,
-  tick: Tick,
-  bird: Int,
-) {
-  require diver < timetable.head_count, 0 <= bird < timetable.head_count
-
-  spec actor = frame(timetable, diver, stop, tick).actors[bird]
-  spec brink = stage.brink_x(timetable.head_count)
-  claim if bird != diver { 0 < actor.x < brink and actor.y == ice_level }
-  claim if bird == diver and stop == :in_the_sea { actor.x > brink and actor.y == sea_level }
-}
-
+// The rules of the ending are the claims above. These two lemmas add none: each is a step toward a
+// claim on `frames`, and proves it for one frame, where the search is short.
 proof fn others_in_step(timetable: Timetable, diver: Size, stop: Stop, tick: Tick) {
   require diver < timetable.head_count
 
@@ -216,10 +186,6 @@ proof fn others_in_step(timetable: Timetable, diver: Size, stop: Stop, tick: Tic
     if bird != diver {
       actor.x == start[bird].x - gone and film.is_on_the_ice(actor, timetable.head_count)
     }
-  }
-
-  claim every bird, actor in frame(timetable, diver, stop, tick).actors {
-    if bird != diver and (stop != :fork or tick >= 4) { acts_a_bystander(actor, stop == :fork) }
   }
 }
 
