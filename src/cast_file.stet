@@ -41,6 +41,8 @@ pub fn parse(text: Str, head_count: HeadCount) -> List<Role> {
   claim if succeeds { result.size <= head_count and are_compatible(result) }
 
   var roles = List<Role>()
+
+  // `lines` drops one byte-order mark from the start, and the CR of each Windows line end.
   for index, line in text.lines() {
     if line.trim_chars(spaces).is_empty() { continue }
     role = next_role(line, roles, head_count) catch problem {

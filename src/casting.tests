@@ -17,8 +17,8 @@ test letters {
   "abcd", "dcba" => "dcba"
 }
 
-// The ticket's words, a sentence at a time.
-fn by_the_ticket(plain: [Int], given: [Int?]) -> List<Int> {
+// A slow model of the rule for open fields, which shares no code with `share_out`.
+fn share_out_slowly(plain: [Int], given: [Int?]) -> List<Int> {
   var now = Map<Int, Int>(), lost_out = List<Int>()
   for bird, wish in given {
     is_given_to_another = given.has(plain[bird])
@@ -36,13 +36,13 @@ fn by_the_ticket(plain: [Int], given: [Int?]) -> List<Int> {
   List.filled_by(plain.size, bird => now.get(bird) else panic("bird {bird} has nothing"))
 }
 
-test "every way of giving six values to four birds follows the ticket" {
+test "every way of giving six values to four birds matches the slow model" {
   plain: List<Int> = [2, 0, 3, 1]
   for way in 0..7.pow(4) {
     digits = List.filled_by(4, bird => way / 7.pow(bird) % 7)
     given = digits.map(digit => if digit == 6 { none } else { some(digit) })
     values = digits.filter(digit => digit != 6)
     if Set.of(values).size < values.size { continue }
-    expect share_out(plain, given, value => value) == by_the_ticket(plain, given)
+    expect share_out(plain, given, value => value) == share_out_slowly(plain, given)
   }
 }

@@ -44,10 +44,13 @@ Options is cli.Cli {
 type NoSuchDiver { name: Text }
 
 fn chosen_colony(options: Options) -> Colony {
-  cast = if options.cast?.path() is some(path) { io.read_text(path) } else { "" }
-  roles = cast_file.parse(cast, options.head_count)
+  cast_text = if options.cast?.path() is some(path) { io.read_text(path) } else { "" }
+  roles = cast_file.parse(cast_text, options.head_count)
   colony = Colony(options.seed, options.head_count).recast(roles)
   name = options.diver?.text() else return colony
+
+  // An argument comes with escapes for bytes that aren't UTF-8, and for the private-use characters
+  // that those escapes are made of. A name in the cast file has none, so they're undone here.
   colony.with_diver(system.raw_name_bytes(name)) else fail NoSuchDiver { name }
 }
 
@@ -88,6 +91,7 @@ fn main() -> u8 {
   }
 
   if options.print_cast {
+    // `print` ends the last line itself.
     Console.print(cast_file.write(colony.penguins).trim_suffix("\n"))
     return 0
   }
