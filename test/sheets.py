@@ -3,34 +3,19 @@
 
 The SVG files are read by an XML parser and painted here, sharing no code with the program.
 """
-import os
 import re
-import subprocess
-import xml.etree.ElementTree as xml
 
-SVG = "{http://www.w3.org/2000/svg}"
-SKY = bytes.fromhex("e4f2f7")
+from program import SVG, pixel, read_ppm, read_stamps, read_svg, run
 
-
-def read_ppm(path):
-    """Returns the picture as a list of rows of bytes."""
-    with open(path, "rb") as file:
-        magic, size, depth, pixels = file.read().split(b"\n", 3)
-    width, height = map(int, size.split())
-    assert (magic, depth, len(pixels)) == (b"P6", b"255", 3 * width * height), path
-    return [pixels[3 * width * y : 3 * width * (y + 1)] for y in range(height)]
+SKY = pixel("#e4f2f7")
 
 
-def read_stamps(root):
+def stamps_to_paint(root):
     """Returns each stamp's runs of pixels, as (x, y, bytes), by its address."""
     stamps = {}
-    for group in root.find(f".//{SVG}defs"):
-        runs = stamps["#" + group.get("id")] = []
-        for path in group:
-            color = bytes.fromhex(path.get("fill")[1:])
-            assert color != SKY, "a sprite uses the background's color"
-            for x, y, end in re.findall(r"M(\d+) (\d+)H(\d+)", path.get("d")):
-                runs.append((int(x), int(y), color * (int(end) - int(x))))
+    for address, runs in read_stamps(root).items():
+        assert all(pixel(color) != SKY for *_, color in runs), "a sprite has the background's color"
+        stamps[address] = [(x, y, pixel(color) * length) for x, y, length, color in runs]
     return stamps
 
 
@@ -60,17 +45,17 @@ def clean_cells(folder, name, summary):
     picture = read_ppm(f"{folder}/{name}-clean.ppm")
     assert (len(picture[0]), len(picture)) == (3 * columns * width, rows * height), name
 
-    root = xml.parse(f"{folder}/{name}-clean.svg").getroot()
+    root = read_svg(f"{folder}/{name}-clean.svg")
     assert {child.tag for child in root} == {SVG + "title", SVG + "defs", SVG + "use"}, name
     size = int(root.get("width")), int(root.get("height"))
-    assert paint(root.iter(SVG + "use"), read_stamps(root), *size) == picture, name
+    assert paint(root.iter(SVG + "use"), stamps_to_paint(root), *size) == picture, name
     return cut(picture, width, height)
 
 
 def frames_in(path, width, height):
     """Paints each ledge in a map or an animation, with the birds that are placed inside it."""
-    root = xml.parse(path).getroot()
-    stamps = read_stamps(root)
+    root = read_svg(path)
+    stamps = stamps_to_paint(root)
     uses = [(int(use.get("x")), int(use.get("y")), use) for use in root.iter(SVG + "use")]
     frames = []
     for left, top, ledge in uses:
@@ -82,15 +67,15 @@ def frames_in(path, width, height):
 
 def sprites_in(path):
     """Paints each sprite in the chart of moves by itself."""
-    root = xml.parse(path).getroot()
-    stamps = read_stamps(root)
+    root = read_svg(path)
+    stamps = stamps_to_paint(root)
     uses = root.iter(SVG + "use")
     return [paint([use], stamps, 40, 40, int(use.get("x")), int(use.get("y"))) for use in uses]
 
 
 def played_frames(path):
     """Returns the frames that an animation plays, as (waves, [(x, move, phase) for each bird])."""
-    root = xml.parse(path).getroot()
+    root = read_svg(path)
     window = root.find(SVG + "svg")
     strip = window.find(SVG + "g")
     height = int(window.get("height"))
@@ -99,11 +84,11 @@ def played_frames(path):
 
     frames = []
     for use in strip:
-        if ledge := re.fullmatch(r"#ledge(\d)_\d+", use.get("href")):
+        if ledge := re.fullmatch(r"#ledge(\d)", use.get("href")):
             assert (use.get("x"), int(use.get("y"))) == ("0", len(frames) * height), path
             frames.append((int(ledge[1]), {}))
         else:
-            bird, move, phase = re.fullmatch(r"#bird(\d+)-(\w+)-(\d)_\d+", use.get("href")).groups()
+            bird, move, phase = re.fullmatch(r"#bird(\d+)-(\w+)-(\d)", use.get("href")).groups()
             frames[-1][1][int(bird)] = int(use.get("x")), move, int(phase)
 
     # Each is shown once for 130 ms, and the first comes straight after the last.
@@ -141,8 +126,7 @@ def check_ending(frames, diver_turn):
 
 def check(seed, head_count, options=(), diver_turn=0):
     folder = f"colony{head_count}-{diver_turn}"
-    command = [os.environ["PROGRAM"], str(seed), str(head_count), "-o", folder, *options]
-    summary = subprocess.run(command, check=True, capture_output=True, text=True).stdout
+    summary = run(seed, head_count, "-o", folder, *options)
     moves, stops, loop, ending = (
         clean_cells(folder, name, summary) for name in ["moves", "map", "loop", "ending"]
     )

@@ -4,13 +4,10 @@
 The second run's pictures must be the first's, repainted, apart from the edges that pale colors get
 on the posters. Other tests check those edges, and where a word is worn.
 """
-import filecmp
-import os
 import re
-import subprocess
-import xml.etree.ElementTree as xml
 
-SVG = "{http://www.w3.org/2000/svg}"
+from program import SVG, assert_same_files, pictures_in, pixel, read_ppm, read_stamps, read_svg, run
+
 NAMED = {
     "red": "#e32630", "blue": "#1660e0", "green": "#119c3f", "gold": "#f7c400",
     "magenta": "#e028b8", "orange": "#ff7a0d", "cyan": "#0fc0e8", "violet": "#7d32d1",
@@ -31,39 +28,31 @@ PALE = ["#ffffff", "#e4f2f7", "#f3f8fa"]
 EDGES_PER_BIRD = {"map.svg": 5, "moves.svg": 9}
 
 
-def run(folder, colors):
-    with open("cast.txt", "w") as file:
-        file.writelines(f", {color}\n" for color in colors)
-    options = ["--cast", "cast.txt", "--diver", "Dot", "-o", folder]
-    subprocess.run([os.environ["PROGRAM"], "42", "16", *options], check=True, capture_output=True)
+def run_in_colors(folder, colors):
+    cast_text = "".join(f", {color}\n" for color in colors)
+    run(42, 16, "--diver", "Dot", "-o", folder, cast_text=cast_text)
 
 
 def shaded(color):
-    return "#" + bytes(level - level // 4 for level in bytes.fromhex(color[1:])).hex()
+    return "#" + bytes(level - level // 4 for level in pixel(color)).hex()
 
 
 REPAINT = dict(zip(NAMED.values(), CODES))
 REPAINT |= {shaded(was): shaded(now) for was, now in REPAINT.items()}
 
 
-def read_svg(path, repaint):
-    """Returns each stamp's pixels by its id, and then every other element.
-
-    The fingerprint that ends each id is left out, since it follows the colors.
-    """
-    with open(path, "rb") as file:
-        root = xml.fromstring(re.sub(rb"_\d+'", b"'", file.read()))
-    definitions = root.find(f".//{SVG}defs")
+def repainted_svg(path, repaint):
+    """Returns each stamp's pixels by its address, and then every other element."""
+    root = read_svg(path)
     stamps = {
-        group.get("id"): {
-            (x, y): repaint.get(shape.get("fill"), shape.get("fill"))
-            for shape in group
-            for start, y, end in re.findall(r"M(\d+) (\d+)H(\d+)", shape.get("d"))
-            for x in range(int(start), int(end))
+        address: {
+            (x, y): repaint.get(color, color)
+            for start, y, length, color in runs
+            for x in range(start, start + length)
         }
-        for group in definitions
+        for address, runs in read_stamps(root).items()
     }
-    definitions.clear()
+    root.find(f".//{SVG}defs").clear()
     return stamps, [
         (each.tag, each.text, {name: repaint.get(value, value) for name, value in each.items()})
         for each in root.iter()
@@ -82,39 +71,35 @@ def without_edges(elements):
     return kept
 
 
-def read_ppm(path, repaint):
-    """Returns the header, and the pixels."""
-    with open(path, "rb") as file:
-        *header, pixels = file.read().split(b"\n", 3)
-    for_pixels = {bytes.fromhex(was[1:]): bytes.fromhex(now[1:]) for was, now in repaint.items()}
+def repainted_ppm(path):
+    for_pixels = {pixel(was): pixel(now) for was, now in REPAINT.items()}
 
     def repainted(stretch):
         return for_pixels.get(stretch[1], stretch[1]) * (len(stretch[0]) // 3)
 
-    return header, re.sub(rb"(?s)(...)\1*", repainted, pixels) if repaint else pixels
+    return [re.sub(rb"(?s)(...)\1*", repainted, row) for row in read_ppm(path)]
 
 
-run("words", NAMED)
-names = sorted(os.listdir("words"))
-assert len(names) == 12
-
-run("codes", [code.upper() for code in CODES])
-for name in names:
-    read = read_svg if name.endswith(".svg") else read_ppm
-    head, body = read(f"codes/{name}", {})
+run_in_colors("words", NAMED)
+run_in_colors("codes", [code.upper() for code in CODES])
+for name in pictures_in("words"):
+    if name.endswith(".ppm"):
+        assert read_ppm(f"codes/{name}") == repainted_ppm(f"words/{name}"), name
+        continue
+    stamps, elements = repainted_svg(f"codes/{name}", {})
     if name in EDGES_PER_BIRD:
-        edged, body = body, without_edges(body)
-        assert len(edged) - len(body) == len(PALE) * EDGES_PER_BIRD[name], name
-    assert (head, body) == read(f"words/{name}", REPAINT), name
+        edged, elements = elements, without_edges(elements)
+        assert len(edged) - len(elements) == len(PALE) * EDGES_PER_BIRD[name], name
+    assert (stamps, elements) == repainted_svg(f"words/{name}", REPAINT), name
 
 # Each bird has its own code on it in every pose, and its line on the loop is that color.
-stamps, _ = read_svg("codes/moves-clean.svg", {})
+stamps, _ = repainted_svg("codes/moves-clean.svg", {})
 assert len(stamps) == 16 * 32
 for stamp, pixels in stamps.items():
-    assert CODES[int(re.match(r"bird(\d+)", stamp)[1])] in pixels.values(), stamp
-lines = [line for line in xml.parse("codes/map.svg").iter() if line.get("class") == "line"]
+    assert CODES[int(re.match(r"#bird(\d+)", stamp)[1])] in pixels.values(), stamp
+lines = [line for line in read_svg("codes/map.svg").iter() if line.get("class") == "line"]
 assert [line.get("stroke") for line in lines[-16:]] == CODES
 
 # A code that's exactly a named color saves the same files as its word.
-run("same", NAMED.values())
-assert filecmp.cmpfiles("words", "same", names, shallow=False)[0] == names
+run_in_colors("same", NAMED.values())
+assert_same_files("words", "same")
