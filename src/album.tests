@@ -2,6 +2,7 @@ import ./bodies { Headwear }
 import ./colors { ColorCode, Route }
 import ./excuses { Excuse }
 import ./roles { Role }
+import ./sample_colonies { with_diver }
 import ./tracing { attribute, number, tags, without_sprites }
 
 // A line or a filled outline. `stroke` is 0 wide if it's only filled.
@@ -11,8 +12,8 @@ data Shape { course: Text, paint: Text, stroke: F64 }
 fn shapes(first_bird: ColorCode) -> List<Shape> {
   colony = Colony(7, 2).recast([Role { route: :code(first_bird) }])
   var found = List<Shape>()
-  for diver in colony.penguins {
-    chosen = colony.with_diver(diver.name) else panic("a bird answers to its own name")
+  for diver in 0..colony.penguins.size {
+    chosen = with_diver(colony, diver)
     for picture in pictures(chosen).filter(each => each.file_name.ends_with(".svg")) {
       found.append(without_sprites(picture.contents.utf8_lossy()).split('<').filter_map(shape_of))
     }
@@ -111,7 +112,7 @@ fn differing(plain: Colony, difference: Difference) -> Colony {
     :color(route) => plain.recast([Role {}, Role { route }])
     :excuse(excuse) => plain.recast([Role {}, Role { excuse }])
     :headwear(headwear) => plain.recast([Role {}, Role { headwear }])
-    :diver => plain.with_diver(plain.penguins[1].name) else panic("a bird answers to its own name")
+    :diver => with_diver(plain, 1)
   }
 }
 

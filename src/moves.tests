@@ -1,7 +1,7 @@
 import ./bodies { Build, Headwear }
 import ./canvas { Canvas }
 import ./colony { Penguin }
-import ./puppet { sprite_size }
+import /test/cell_border { touches_a_side }
 
 fn penguin_of(excuse: Excuse, headwear: Headwear, is_wide: Bool, is_tall: Bool) -> Penguin {
   build = Build {
@@ -15,22 +15,10 @@ fn penguin_of(excuse: Excuse, headwear: Headwear, is_wide: Bool, is_tall: Bool) 
   Penguin { name: "Test", route: :named(:red), excuse, build }
 }
 
-fn has_clear_border(sprite: Canvas) -> Bool {
-  last = sprite_size - 1
-  for at in 0..sprite_size {
-    for (x, y) in [(at, 0), (at, last), (0, at), (last, at)] {
-      if sprite.pixel(x, y) is not none { return false }
-    }
-  }
-
-  true
-}
-
-// A penguin that touches the side of its cell has probably lost something over it.
 fn expect_to_fit(move: Move, excuse: Excuse) {
   headwear = each(Headwear.crest, :bobble_hat, :cap)
   penguin = penguin_of(excuse, headwear, each(false, true), each(false, true))
-  for pose in poses(move, excuse) { expect has_clear_border(puppet.draw(penguin, pose)) }
+  for pose in poses(move, excuse) { expect not touches_a_side(puppet.draw(penguin, pose)) }
 }
 
 test "every move fits in its cell, for the most extreme builds" {

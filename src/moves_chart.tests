@@ -1,6 +1,5 @@
-import ./tracing {
-  held_labels, is_on_page, is_under, labels, marks, page_end, spot_of, tags, with_long_names,
-}
+import ./sample_colonies { with_long_names }
+import ./tracing { held_labels, is_on_page, is_under, labels, marks, page_end, spot_of, tags }
 
 test "the chart shows each pose of each bird once, after the name of its move" {
   colony = Colony(9, 3)

@@ -1,6 +1,4 @@
 // Helpers that read a finished SVG back, for the tests of the two posters.
-import ./colony { Colony }
-import ./roles { Role }
 
 pub fn attribute(tag: Str, name: Str) -> Str {
   rest = tag.cut_text(" {name}='").1 else panic("{tag} has no {name}")
@@ -69,11 +67,4 @@ pub fn is_under(source: Str, lower: Str, upper: Str) -> Bool {
 pub fn held_labels(source: Str) -> List<(Spot, F64)> {
   held = tags(source, "text ").filter(tag => tag.contains(" textLength="))
   held.map(tag => (spot_of(tag), spot_of(tag).x + number(attribute(tag, "textLength"))))
-}
-
-// Every bird has a name of 19 wide letters and an unusual character, so it's held to a length.
-pub fn with_long_names(colony: Colony) -> Colony {
-  colony.recast(List.filled_by(colony.penguins.size, bird => Role {
-    name: "W".repeat(bird) + "M".repeat(19 - bird) + "\u{2e3b}",
-  }))
 }

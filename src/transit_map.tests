@@ -1,10 +1,11 @@
 // These tests read the finished SVG back, as someone tracing it with a finger would.
 import ./cast_file
 import ./excuses { Excuse }
+import ./sample_colonies { with_diver, with_long_names }
 import ./timetable { HeadCount }
 import ./tracing {
   Spot, attribute, held_labels, is_on_page, is_under, labels, marks, number, page_end, spot_of,
-  tags, with_long_names,
+  tags,
 }
 
 fn corners(tag: Str) -> List<Spot> {
@@ -80,10 +81,6 @@ test "the lines and the interchanges match the frames" (seed: u64, head_count: H
 
   expect rings.size == swap_count
   expect swap_count == head_count * (head_count - 1)
-}
-
-fn with_diver(colony: Colony, bird: Int) -> Colony {
-  colony.with_diver(colony.penguins[bird].name) else panic("a bird answers to its own name")
 }
 
 test "one branch line leaves the loop and ends in the sea" (

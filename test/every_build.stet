@@ -1,11 +1,11 @@
 // Draws every pose on every build that a colony can have, which is too many for an ordinary test.
 import cores
+import ./cell_border { touches_a_side }
 import /src/bodies { Build }
-import /src/canvas { Canvas }
 import /src/colony { Colony, Penguin }
 import /src/excuses { Excuse }
 import /src/moves { Move }
-import /src/puppet { sprite_size }
+import /src/puppet
 
 // There are 6 widths, 6 heights, 2 heads, 3 beaks and 5 kinds of headwear.
 const build_count = 6 * 6 * 2 * 3 * 5
@@ -17,18 +17,6 @@ fn builds_in_colonies() -> List<Build> {
   }
 
   builds
-}
-
-// A penguin that touches the side of its cell has probably lost something over it.
-fn touches_a_side(sprite: Canvas) -> Bool {
-  last = sprite_size - 1
-  for at in 0..sprite_size {
-    for (x, y) in [(at, 0), (at, last), (0, at), (last, at)] {
-      if sprite.pixel(x, y) is not none { return true }
-    }
-  }
-
-  false
 }
 
 fn misfits(build: Build) -> List<Text> {
