@@ -1,4 +1,5 @@
-// Helpers that read a finished SVG back, for the tests of the two posters.
+// Helpers that read a finished SVG back, for the tests of the pictures.
+import ./colony { Colony }
 
 pub fn attribute(tag: Str, name: Str) -> Str {
   rest = tag.cut_text(" {name}='").1 else panic("{tag} has no {name}")
@@ -15,6 +16,20 @@ pub data Spot { x: F64, y: F64 }
 
 pub fn spot_of(tag: Str) -> Spot {
   Spot { x: number(attribute(tag, "x")), y: number(attribute(tag, "y")) }
+}
+
+pub fn corners(tag: Str) -> List<Spot> {
+  attribute(tag, "points").words().map(pair => {
+    (x, y) = pair.cut(',')
+    Spot { x: number(x), y: number(y else "") }
+  })
+}
+
+// The bird's line on the branch, and then its line on the loop.
+pub fn lines_of(source: Str, colony: Colony, bird: Int) -> List<List<Spot>> {
+  color = "#{colony.penguins[bird].route.color().hex(6)}"
+  own = tags(source, "polyline class='line'").filter(tag => attribute(tag, "stroke") == color)
+  own.map(tag => corners(tag))
 }
 
 // y is the baseline.

@@ -1,18 +1,10 @@
 // These tests read the finished SVG back, as someone tracing it with a finger would.
-import ./cast_file
 import ./excuses { Excuse }
 import ./sample_colonies { with_diver, with_long_names }
 import ./timetable { HeadCount }
 import ./tracing {
-  Spot, attribute, held_labels, is_on_page, is_under, labels, marks, number, page_end, spot_of,
-  tags,
-}
-
-fn corners(tag: Str) -> List<Spot> {
-  attribute(tag, "points").words().map(pair => {
-    (x, y) = pair.cut(',')
-    Spot { x: number(x), y: number(y else "") }
-  })
+  Spot, attribute, corners, held_labels, is_on_page, is_under, labels, lines_of, marks, number,
+  page_end, spot_of, tags,
 }
 
 // Where the line is, at this height on the page.
@@ -32,13 +24,6 @@ fn footprints(source: Str, bird: Int) -> List<Spot> {
   tags(source, "use href='#bird{bird}-").map(tag => {
     Spot { x: number(attribute(tag, "x")) + 20.0, y: number(attribute(tag, "y")) + 38.0 }
   })
-}
-
-// The bird's line on the branch, and then its line on the loop.
-fn lines_of(source: Str, colony: Colony, bird: Int) -> List<List<Spot>> {
-  color = "#{colony.penguins[bird].route.color().hex(6)}"
-  own = tags(source, "polyline class='line'").filter(tag => attribute(tag, "stroke") == color)
-  own.map(tag => corners(tag))
 }
 
 test "the lines and the interchanges match the frames" (seed: u64, head_count: HeadCount) {
@@ -278,28 +263,4 @@ test "a long name in the key ends before the next column, and on the page" {
     expect end < page_end(source).x
     expect swatches.all(swatch => swatch.x < start.x or end < swatch.x)
   }
-}
-
-test "a line that's white, or the color of the paper, has a dark edge" {
-  colony = Colony(7, 4).recast(cast_file.parse("Ann, #ffffff\nBen, #f3f8fa\n", 4))
-  source = draw(colony, Atlas(colony))
-  edges = tags(source, "polyline").filter(tag => {
-    attribute(tag, "stroke") == "#1b2236" and number(attribute(tag, "stroke-width")) > 4.0
-  })
-
-  expect edges.size == 4
-  for route in lines_of(source, colony, 0) + lines_of(source, colony, 1) {
-    expect edges.any(edge => corners(edge) == route)
-  }
-}
-
-test "a branch has a core that shows in its color, and a main line has none" {
-  (color, core) = each(("#ffffff", "#1b2236"), ("#d2d2d2", "#1b2236"), ("#d2d2d1", "#ffffff"))
-  colony = with_diver(Colony(7, 2).recast(cast_file.parse(", {color}", 2)), each(0, 1))
-  source = draw(colony, Atlas(colony))
-  cores = tags(source, "polyline").filter(tag => number(attribute(tag, "stroke-width")) < 4.0)
-  [branch, main] = lines_of(source, colony, 0) else panic("each bird has two lines")
-  expect cores.filter(tag => corners(tag) == branch).map(tag => copy attribute(tag, "stroke"))
-    == [core]
-  expect cores.all(tag => corners(tag) != main)
 }
