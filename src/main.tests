@@ -68,6 +68,20 @@ test "each of the 16 excuses is described as it's acted" with scenarios {
   })
 }
 
+test "the largest seed gives a colony too" with scenarios {
+  with_tool(() => {
+    run = run_command("18446744073709551615 2 -o art/birds")
+    expect (run.exit_code, run.stderr) == (0, "")
+    expect run.stdout == """
+      Olga, in magenta, is absorbed in its feet
+      Ursula, in cyan, bows the next bird forward
+
+      {file_list(birds: 2, map_rows: 11, loop_rows: 6, width: 148)}
+
+      """
+  })
+}
+
 test "the summary gives a code in small letters" with scenarios {
   with_tool(() => {
     write_file("cast.txt", "Ann, #00205B, tea\nBen, green\nCy, #c8102e\n")
@@ -211,6 +225,12 @@ test "the seed gives nobody a color that another bird's code counts as" with sce
         "Ann, #1619e0\n",
         "Ann, #1619e0, feet, bobble\nHattie, red, bow, cap\nWilf, blue, moonwalk, tuft\n",
       ),
+      // This is as near to violet as to blue, which comes first.
+      (
+        "7 3",
+        ",\n, #494ad2\n",
+        "Sven, violet, feet, bobble\nHattie, #494ad2, bow, cap\nWilf, red, moonwalk, tuft\n",
+      ),
       // Zelda loses gold, and passes over red as a spare.
       (
         "7 6",
@@ -229,6 +249,20 @@ test "the seed gives nobody a color that another bird's code counts as" with sce
     write_file("cast.txt", cast_text)
     run = run_command("{arguments} --cast cast.txt --print-cast")
     expect (run.exit_code, run.stdout, run.stderr) == (0, printed, "")
+  })
+}
+
+test "a no-break space, or a byte-order mark after the start, is part of a name" with scenarios {
+  with_tool(() => {
+    write_file("cast.txt", "\n\u{feff}Ann\r\nBen  Lee\u{a0}\r\n")
+    run = run_command("7 3 --cast cast.txt --print-cast")
+    expect (run.exit_code, run.stderr) == (0, "")
+    expect run.stdout == """
+      \u{feff}\u{feff}Ann, violet, feet, bobble
+      Ben  Lee\u{a0}, red, bow, cap
+      Wilf, blue, moonwalk, tuft
+
+      """
   })
 }
 
@@ -298,6 +332,23 @@ test "the diver is found by either spelling, and is printed as the file has it" 
       == "Ann, violet, feet, bobble\n{written}, red, bow, cap\nWilf, blue, moonwalk, tuft\n"
     expect run_command("7 2 --cast cast.txt --diver {typed}").stdout.lines()[2]
       == "{written} dives from stop 5"
+  })
+}
+
+test "É and é tell two divers apart, however they're spelled" with scenarios {
+  with_tool(() => {
+    write_file("cast.txt", "E\u{301}va\ne\u{301}va\n")
+    run = run_command("7 3 --cast cast.txt --diver \u{e9}VA")
+    expect (run.exit_code, run.stderr) == (0, "")
+    expect run.stdout == """
+      E\u{301}va, in violet, is absorbed in its feet
+      e\u{301}va, in red, bows the next bird forward
+      Wilf, in blue, moonwalks
+      e\u{301}va dives from stop 5
+
+      {file_list(birds: 3, map_rows: 14, loop_rows: 9, width: 175)}
+
+      """
   })
 }
 
@@ -387,6 +438,7 @@ test "a mistake in the cast is refused by its line" with scenarios {
   with_tool(() => {
     (arguments, cast_text, message) = each(
       ("7 3", "Ann, teal\n\nBen, Teal\nCy, mauve\n", "line 3: an earlier bird has that color"),
+      ("7 3", "Ann, red\n,\nCy, #E32630\n", "line 3: an earlier bird has that color"),
       ("1 2 --print-cast", "Ann\nBen\nCy\n", "line 3: the colony has only 2 birds"),
       (
         "1 2",
@@ -396,6 +448,11 @@ test "a mistake in the cast is refused by its line" with scenarios {
       ("1 2 --diver Nobody", "Ann, mauve", "line 1: unknown color \"mauve\" (see --help)"),
       ("1 2", "A\u{1b}nn", "line 1: a name can't have a control character"),
       ("1 2", ",,,,", "line 1: a bird has at most four fields: name, color, excuse, headwear"),
+      (
+        "7 3 --print-cast",
+        "Ann, red, tea, cap\nBen, blue, nap, cap,\n",
+        "line 2: a bird has at most four fields: name, color, excuse, headwear",
+      ),
     )
 
     write_file("cast.txt", cast_text)
